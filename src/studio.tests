@@ -1,0 +1,20 @@
+// Helpers for the scenes, which run the real server on a simulated network, disk and clock.
+import json
+import server/scenarios { TestClient, as_user }
+import ./main
+
+const manager_token = "the-token-of-the-manager"
+
+pub fn with_server(scene: fn()) {
+  scenarios.run(main.main, settings: ["MANAGER_TOKENS=manager:{manager_token}"], scene)
+}
+
+pub fn manager() -> TestClient {
+  as_user("manager").with_header("authorization", "Bearer {manager_token}")
+}
+
+// Adds an annealer with 1,000 cm² of shelf, and returns its id.
+pub fn add_annealer(slack_hours: Int = 6) -> Text {
+  body = json.object().put("name", "Big Blue").put("capacity_cm2", 1_000)
+  manager().post("/annealers", body.put("slack_hours", slack_hours).finish()).text_at("id")
+}
