@@ -1,11 +1,20 @@
-// Who the caller is. The manager's tokens come from a setting.
+// Who the caller is. The manager's tokens come from a setting, and members' from the store.
+import codec
 import server/auth
 import server/config
 import server/http
-import ./state { manager_role }
+import ./state { database, manager_role, member_role }
 
 pub type Manager = http.Staff<Text>
 
 pub fn sign_in(managers: config.Tokens, request: http.SignInRequest) -> auth.SignIn<Text> {
-  auth.by_proof(auth.verify_token(request.bearer(), managers), manager_role)
+  if auth.verify_token(request.bearer(), managers) is some(proof) {
+    return auth.by_proof(proof, manager_role)
+  }
+
+  auth.by_hash(request.bearer(), hash => {
+    (id, _) =
+      database.state().members.find(it => it.token_hash, codec.hex(hash)) else return :unknown
+    :found(id, member_role)
+  })
 }

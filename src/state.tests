@@ -3,7 +3,7 @@
 
 // Returns the name of the rule that refuses this edit, or none if it's allowed.
 fn broken_rule(before: State, user: Str, make_edit: fn(edit State)) -> Text? {
-  role = if user == "manager" { manager_role } else { 0 }
+  role = if user == "manager" { manager_role } else { member_role }
   var after = copy before, tx = saved_state.fake_tx(user, Moment.epoch(), role)
   make_edit(edit after)
   saved_state.run_rules(before, after, edit tx)
@@ -16,4 +16,7 @@ test "only the manager sets up the studio" {
   rule = "only the manager sets up the studio"
   expect broken_rule(State {}, "manager", state => state.annealers.put("a", kiln)) is none
   expect broken_rule(State {}, "ann", state => state.annealers.put("a", kiln)) == rule
+
+  member = Member { name: "Bo", token_hash: "00" }
+  expect broken_rule(State {}, "ann", state => state.members.put("bo", member)) == rule
 }

@@ -1,6 +1,6 @@
 // Helpers for the scenes, which run the real server on a simulated network, disk and clock.
 import json
-import server/scenarios { TestClient, as_user }
+import server/scenarios { Reply, TestClient, as_user }
 import ./main
 
 const manager_token = "the-token-of-the-manager"
@@ -12,6 +12,17 @@ pub fn with_server(scene: fn()) {
 pub fn manager() -> TestClient {
   as_user("manager").with_header("authorization", "Bearer {manager_token}")
 }
+
+// Returns a client that signs in with the token in this reply.
+pub fn holder_of(name: Str, issued: Reply) -> TestClient {
+  as_user(name).with_header("authorization", "Bearer {issued.text_at("token")}")
+}
+
+pub fn enroll(name: Str) -> Reply {
+  manager().post("/members", json.object().put("name", name).finish())
+}
+
+pub fn add_member(name: Str) -> TestClient { holder_of(name, enroll(name)) }
 
 // Adds an annealer with 1,000 cm² of shelf, and returns its id.
 pub fn add_annealer(slack_hours: Int = 6) -> Text {
