@@ -2,6 +2,7 @@
 import error
 import server/saved_state { Tx }
 import server/store
+import ./cooling { CoolingTable }
 
 pub const member_role = 0
 pub const manager_role = 1
@@ -29,6 +30,7 @@ pub MemberIndexes is store.Indexes<Text, Member> {
 pub type State {
   pub annealers: store.Table<Text, Annealer> = store.Table(),
   pub members: store.Table<Text, Member, store.InMemory, MemberIndexes> = store.Table(),
+  pub cooling: CoolingTable = CoolingTable(),
 }
 
 pub State is store.Tables
@@ -44,10 +46,11 @@ pub State is saved_state.Stored {
 
   fn rules(before: State, after: State, edit tx: Tx) {
     // A new table won't compile until it's listed here.
-    State { annealers, members } = after
+    State { annealers, members, cooling } = after
 
     same_setup = annealers.all_changes(before.annealers, (_, _, _) => false)
       and members.all_changes(before.members, (_, _, _) => false)
+      and cooling.rows == before.cooling.rows
     tx.guard_rule("only the manager sets up the studio", tx.role >= manager_role or same_setup)
   }
 }

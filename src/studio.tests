@@ -29,3 +29,10 @@ pub fn add_annealer(slack_hours: Int = 6) -> Text {
   body = json.object().put("name", "Big Blue").put("capacity_cm2", 1_000)
   manager().post("/annealers", body.put("slack_hours", slack_hours).finish()).text_at("id")
 }
+
+// Each row is a thickness and its hours.
+pub fn supply_table(rows: [(Int, Int)]) -> Reply {
+  objects =
+    rows.map(((mm, hours)) => json.object().put("up_to_mm", mm).put("hours", hours).finish())
+  manager().put("/cooling-table", `{"rows":[` + objects.join(",") + "]}")
+}
