@@ -4,7 +4,8 @@ import json { Json }
 import server/http { Created, Reply, Request, Response, SignedIn }
 import server/verbs { Verbs }
 import ./access { Manager }
-import ./state { Annealer, Area, Name, SlackHours, database }
+import ./load { Area, Name }
+import ./state { Annealer, SlackHours, database }
 
 pub fn add_routes(edit router: http.Router<Text>) {
   router.read("GET /annealers", list)

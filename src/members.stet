@@ -7,7 +7,8 @@ import server/auth
 import server/http { Request, Response }
 import server/verbs { Verbs }
 import ./access { Manager }
-import ./state { Member, Name, database }
+import ./load { Name }
+import ./state { Member, database }
 
 pub fn add_routes(edit router: http.Router<Text>) {
   router.read("GET /members", list)

@@ -3,14 +3,10 @@ import error
 import server/saved_state { Tx }
 import server/store
 import ./cooling { CoolingTable }
+import ./load { Area, Name }
 
 pub const member_role = 0
 pub const manager_role = 1
-
-pub type Name = Text where 1 <= it.size <= 100
-
-// Capacity is shelf area, in square centimeters.
-pub type Area = Int where 1 <= it <= 1_000_000
 
 pub type SlackHours = Int where 0 <= it <= 720
 

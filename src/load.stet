@@ -1,0 +1,87 @@
+// One load: what's in it, and when it runs. Only this module can make a Load, so its claims hold
+// for every load that's stored or shown.
+import server/store
+import ./cooling { Hours, Millimeters }
+
+pub type Name = Text where 1 <= it.size <= 100
+
+// Capacity is shelf area, in square centimeters.
+pub type Area = Int where 1 <= it <= 1_000_000
+
+pub data Piece {
+  id: Text,
+  owner: Text,
+  label: Name,
+  thickness_mm: Millimeters,
+  area_cm2: Area,
+  hours: Hours,  // what the cooling table gives for its thickness
+  promised: Moment,
+}
+
+// What goes into an annealer together, before its times are worked out. `planned` is when the
+// manager wants it to start.
+pub type Batch {
+  pub readonly annealer: Text,
+  pub readonly capacity_cm2: Area,
+  pub readonly planned: Moment,
+  pub readonly pieces: List<Piece>,
+}
+  // **It fits.** The pieces never take more shelf than the annealer has.
+  claim @pieces.sum(piece => piece.area_cm2) <= @capacity_cm2
+
+pub fn Batch.new(annealer: Str, capacity_cm2: Area, planned: Moment) -> Batch {
+  Batch { annealer, capacity_cm2, planned, pieces: [] }
+}
+
+pub fn Batch.free_cm2(self) -> Int { @capacity_cm2 - @pieces.sum(piece => piece.area_cm2) }
+
+// Returns the length of the cycle, which is 0 for an empty batch.
+pub fn Batch.hours(self) -> Int {
+  claim every piece in @pieces { piece.hours <= result }
+  claim if @pieces.is_empty() { result == 0 } else { @pieces.any(piece => piece.hours == result) }
+
+  @pieces.max_by(piece => piece.hours)?.hours else 0
+}
+
+// Returns none if there's no room for the piece.
+pub fn Batch.with_piece(self, piece: Piece) -> Batch? {
+  claim (result is none) == (@pieces.sum(it => it.area_cm2) + piece.area_cm2 > @capacity_cm2)
+  claim if result is some(fuller) { fuller.pieces == @pieces + [piece] }
+
+  if piece.area_cm2 > @free_cm2() { return none }
+  Batch { ..self, pieces: @pieces + [piece] }
+}
+
+pub type Load { pub readonly batch: Batch, pub readonly starts: Moment, pub readonly ends: Moment }
+  // **Nothing cracks.** Every piece is in the annealer for as long as it needs.
+  claim every piece in @batch.pieces { @starts + piece.hours * 1h <= @ends }
+
+  // **Nobody waits.** Every piece is ready by its promised pickup.
+  claim every piece in @batch.pieces { @ends <= piece.promised }
+
+  // It never starts before the time that the manager gave, or runs for longer than it has to.
+  claim @batch.planned <= @starts and @ends == @starts + @batch.hours() * 1h
+
+pub Load is store.Row
+pub Batch is store.Row
+
+// `promised` is the earliest of the promises that would be broken.
+pub data Late { planned: Moment, promised: Moment, ready: Moment }
+
+// Runs the batch at its planned time, or when the annealer is free if that's later.
+pub fn Load.new(take batch: Batch, free_at: Moment) -> Load {
+  starts = max(batch.planned, free_at)
+  ends = starts + batch.hours() * 1h
+  if batch.pieces.min_by(piece => piece.promised) is some(first) and first.promised < ends {
+    fail Late { planned: batch.planned, promised: first.promised, ready: ends }
+  }
+
+  Load { batch, starts, ends }
+}
+
+// A load that's waiting is the only kind that can change.
+pub type Status = waiting | cooling | done
+
+pub fn Load.status(self, now: Moment) -> Status {
+  if now < @starts { :waiting } else if now < @ends { :cooling } else { :done }
+}
