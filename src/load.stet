@@ -1,5 +1,6 @@
 // One load: what's in it, and when it runs. Only this module can make a Load, so its claims hold
 // for every load that's stored or shown.
+import json
 import server/store
 import ./cooling { Hours, Millimeters }
 
@@ -81,6 +82,7 @@ pub fn Load.new(take batch: Batch, free_at: Moment) -> Load {
 
 // A load that's waiting is the only kind that can change.
 pub type Status = waiting | cooling | done
+pub Status is json.Json
 
 pub fn Load.status(self, now: Moment) -> Status {
   if now < @starts { :waiting } else if now < @ends { :cooling } else { :done }

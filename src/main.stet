@@ -7,12 +7,14 @@ import server/http
 import server/saved_state
 import ./access
 import ./annealers
+import ./board
 import ./cooling_routes
 import ./members
 import ./state { database, manager_role }
 
 fn add_routes(edit router: http.Router<Text>) {
   annealers.add_routes(edit router)
+  board.add_routes(edit router)
   cooling_routes.add_routes(edit router)
   members.add_routes(edit router)
   router.health("/healthz", () => true)

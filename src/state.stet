@@ -3,7 +3,7 @@ import error
 import server/saved_state { Tx }
 import server/store
 import ./cooling { CoolingTable }
-import ./load { Area, Name }
+import ./load { Area, Load, Name }
 
 pub const member_role = 0
 pub const manager_role = 1
@@ -23,15 +23,36 @@ pub MemberIndexes is store.Indexes<Text, Member> {
   }
 }
 
+// An annealer runs its loads in the order of their planned starts, which is that of `place`.
+pub data LoadIndexes { place: store.Index<(Text, Moment)>, ends: store.Index<Moment> }
+
+pub LoadIndexes is store.Indexes<Text, Load> {
+  fn add_keys(edit self, _id: Text, load: Load) {
+    @place.add_unique((load.batch.annealer, load.batch.planned))
+    @ends.add(load.ends)
+  }
+}
+
 pub type State {
   pub annealers: store.Table<Text, Annealer> = store.Table(),
   pub members: store.Table<Text, Member, store.InMemory, MemberIndexes> = store.Table(),
   pub cooling: CoolingTable = CoolingTable(),
+  pub loads: store.Table<Text, Load, store.InMemory, LoadIndexes> = store.Table(),
 }
 
 pub State is store.Tables
 
 pub const database = saved_state.Database<State>.new()
+
+// Returns a load that's about to be changed. Fails with 404 or 409 if it's unknown or has started.
+pub fn State.waiting_load(self, id: Str, now: Moment) -> Load {
+  load = error.found(@loads.get(id))
+  if load.status(now) is not :waiting {
+    fail error.conflict("the load has already started", code: "already_started")
+  }
+
+  load
+}
 
 pub State is saved_state.Stored {
   // A token may be revoked while a request that used it is still running.
@@ -42,11 +63,37 @@ pub State is saved_state.Stored {
 
   fn rules(before: State, after: State, edit tx: Tx) {
     // A new table won't compile until it's listed here.
-    State { annealers, members, cooling } = after
+    State { annealers, members, cooling, loads } = after
 
     same_setup = annealers.all_changes(before.annealers, (_, _, _) => false)
       and members.all_changes(before.members, (_, _, _) => false)
       and cooling.rows == before.cooling.rows
+      and loads.all_changes(before.loads, (_, was, now) => is_same_slot(was, now))
     tx.guard_rule("only the manager sets up the studio", tx.role >= manager_role or same_setup)
+
+    only_waiting = loads.all_old_rows(before.loads, load => tx.now < load.starts)
+      and loads.all_new_values(before.loads, load => load.starts, starts => tx.now < starts)
+    tx.guard_rule("a load that has started never changes", only_waiting)
+
+    in_turn = loads.all_changes(before.loads, (_, _, now) => {
+      now is not some(load) or after.is_clear_of_neighbors(load)
+    })
+
+    tx.guard_rule("an annealer runs one load at a time", in_turn)
   }
+}
+
+fn is_same_slot(before: Load?, after: Load?) -> Bool {
+  before is some(was)
+    and after is some(now)
+    and was.batch.annealer == now.batch.annealer
+    and was.batch.planned == now.batch.planned
+    and was.batch.capacity_cm2 == now.batch.capacity_cm2
+}
+
+fn State.is_clear_of_neighbors(self, load: Load) -> Bool {
+  place = (load.batch.annealer, load.batch.planned)
+  earlier = @loads.all_by(it => it.place).under(place.0).before(place).reversed().limit(1).values()
+  later = @loads.all_by(it => it.place).under(place.0).after(place).limit(1).values()
+  earlier.all(other => other.ends <= load.starts) and later.all(other => load.ends <= other.starts)
 }

@@ -1,6 +1,8 @@
 // These tests break each rule in `State.rules` on purpose. The routes never do, so nothing else
 // would notice if a rule were weakened or removed.
 import ./cooling { Hours, Row }
+import ./glass { batch, hour, piece }
+import ./load { Piece }
 
 // Returns the name of the rule that refuses this edit, or none if it's allowed.
 fn broken_rule(before: State, user: Str, make_edit: fn(edit State)) -> Text? {
@@ -26,4 +28,37 @@ test "only the manager sets up the studio" {
   member = Member { name: "Bo", token_hash: "00" }
   expect broken_rule(State {}, "ann", state => state.members.put("bo", member)) == rule
   expect broken_rule(State {}, "ann", state => { state.cooling = taking(4) }) == rule
+}
+
+fn load_at(planned: Int, pieces: [Piece]) -> Load { Load(batch(planned, pieces), hour(-99)) }
+
+// Ann has a piece in load "a", which runs for four hours from `planned`.
+fn with_load(planned: Int) -> State {
+  var state = State { cooling: taking(4) }
+  state.loads.put("a", load_at(planned, [piece("vase", 4, 99)]))
+  state
+}
+
+test "only the manager schedules, moves or cancels a load" {
+  rule = "only the manager sets up the studio"
+  moved = load_at(11, [piece("vase", 4, 99)])
+  expect broken_rule(with_load(10), "ann", state => state.loads.put("b", load_at(20, []))) == rule
+  expect broken_rule(with_load(10), "ann", state => state.loads.put("a", moved)) == rule
+  expect broken_rule(with_load(10), "ann", state => state.loads.remove("a")) == rule
+}
+
+test "a load that has started never changes" {
+  rule = "a load that has started never changes"
+  expect broken_rule(with_load(1), "manager", state => state.loads.remove("a")) is none
+  expect broken_rule(with_load(0), "manager", state => state.loads.remove("a")) == rule
+  expect broken_rule(State {}, "manager", state => state.loads.put("a", load_at(0, []))) == rule
+}
+
+test "an annealer runs one load at a time" {
+  rule = "an annealer runs one load at a time"
+  bowl = Piece { ..piece("bowl", 4, 99), owner: "manager" }
+  planned = each(6, 7, 13, 14)
+  broken =
+    broken_rule(with_load(10), "manager", state => state.loads.put("b", load_at(planned, [bowl])))
+  expect if planned is 7 | 13 { broken == rule } else { broken is none }
 }

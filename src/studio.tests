@@ -36,3 +36,13 @@ pub fn supply_table(rows: [(Int, Int)]) -> Reply {
     rows.map(((mm, hours)) => json.object().put("up_to_mm", mm).put("hours", hours).finish())
   manager().put("/cooling-table", `{"rows":[` + objects.join(",") + "]}")
 }
+
+// Returns the time that many hours after 09:00 on the day that a scene begins.
+pub fn at(hour: Int) -> Moment { Moment.from_seconds(1_803_891_600) + hour * 1h }
+
+pub fn schedule(annealer: Str, hour: Int) -> Reply {
+  body = json.object().put("annealer", annealer).put("planned_start", "{at(hour)}")
+  manager().post("/loads", body.finish())
+}
+
+pub fn add_load(annealer: Str, hour: Int) -> Text { schedule(annealer, hour).text_at("id") }

@@ -1,0 +1,102 @@
+// The routes by which the manager schedules loads and everyone reads the board.
+import error
+import json { Json }
+import server/http { Created, Reply, Request, Response, SignedIn }
+import server/verbs { Verbs }
+import ./access { Manager }
+import ./load { Batch, Load, Status }
+import ./state { database }
+
+pub fn add_routes(edit router: http.Router<Text>) {
+  router.read("GET /loads", list)
+  router.write("POST /loads", create)
+  router.write("DELETE /loads/:id", cancel)
+}
+
+const max_unfinished_loads = 500
+const max_days_ahead = 3_650
+
+data LoadView is Json {
+  id: Text,
+  annealer: Text,
+  status: Status,
+  planned_start: Moment,
+  starts: Moment,
+  ends: Moment,
+  cycle_hours: Int,
+  piece_count: Int,
+  free_cm2: Int,
+}
+
+fn view(id: Str, load: Load, now: Moment) -> LoadView {
+  LoadView {
+    id,
+    annealer: load.batch.annealer,
+    status: load.status(now),
+    planned_start: load.batch.planned,
+    starts: load.starts,
+    ends: load.ends,
+    cycle_hours: load.batch.hours(),
+    piece_count: load.batch.pieces.size,
+    free_cm2: load.batch.free_cm2(),
+  }
+}
+
+data LoadList is Json { loads: List<LoadView> }
+
+fn list(_: SignedIn<Text>, request: Request) -> LoadList {
+  now = Clock.now()
+  database.read(request, state => {
+    var loads = List<LoadView>()
+    for row in state.loads.all_by(it => it.ends).after(now) {
+      loads.push(view(row.key(), row.value(), now))
+    }
+
+    loads.sort_by(load => (load.starts, load.planned_start))
+    LoadList { loads }
+  })
+}
+
+data NewLoad is Json { annealer: Text, planned_start: Moment }
+
+// A new load is empty and takes no time, so it moves no other load.
+fn create(manager: Manager, request: Request, new: NewLoad) -> Response {
+  database.write(request, manager, (state, tx) => {
+    annealer = error.check_field("annealer", state.annealers.get(new.annealer), "isn't known")
+    error.check(
+      tx.now < new.planned_start <= tx.now + max_days_ahead * 24h,
+      "planned_start must be in the future, and within {max_days_ahead} days",
+    )
+
+    place = (new.annealer, new.planned_start)
+    if state.loads.find(it => it.place, place) is not none {
+      fail error.conflict("the annealer already has a load planned for then", code: "time_taken")
+    }
+
+    if state.loads.all_by(it => it.ends).after(tx.now).count() >= max_unfinished_loads {
+      fail error.conflict("the board holds at most {max_unfinished_loads} loads", code: "too_many")
+    }
+
+    earlier = state.loads.all_by(it => it.place).under(new.annealer).before(place).reversed()
+    free_at = earlier.limit(1).values().first()?.ends else tx.now
+    load = Load(Batch(new.annealer, annealer.capacity_cm2, new.planned_start), free_at) catch _ {
+      panic("an empty load has no promise to break")
+    }
+
+    id = tx.new_id()
+    state.loads.insert(id, load)
+    Created(view(id, load, tx.now)).respond()
+  })
+}
+
+// Only an empty load can be canceled, so this drops no promise and moves no other load.
+fn cancel(manager: Manager, request: Request, id: Str) -> Response {
+  database.write(request, manager, (state, tx) => {
+    if not state.waiting_load(id, tx.now).batch.pieces.is_empty() {
+      fail error.conflict("withdraw the load's pieces first", code: "not_empty")
+    }
+
+    state.loads.remove(id)
+    http.empty(204)
+  })
+}

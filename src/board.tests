@@ -1,0 +1,52 @@
+import server/scenarios { move_clock }
+import ./studio { add_annealer, add_load, add_member, at, manager, schedule, with_server }
+
+with scenarios
+
+test "the board lists every annealer's loads in the order that they start" {
+  with_server(() => {
+    (blue, red) = (add_annealer(), add_annealer())
+    ids = [add_load(blue, 30), add_load(red, 20), add_load(blue, 10)]
+    board = add_member("ann").get("/loads")
+    for i in 0..3 { expect board.text_at("loads.{i}.id") == ids[2 - i] }
+    expect board.text_at("loads.0.starts") == "{at(10)}"
+    expect board.text_at("loads.0.status") == "waiting"
+    expect board.int_at("loads.0.free_cm2") == 1_000
+  })
+}
+
+test "a load needs a real annealer, and a time of its own in the next ten years" {
+  with_server(() => {
+    (blue, red) = (add_annealer(), add_annealer())
+    expect schedule("nowhere", 10).status() == 400
+    expect schedule(blue, -1).status() == 400
+    expect schedule(blue, 3_651 * 24).status() == 400
+    expect schedule(blue, 10).status() == 201
+    expect schedule(blue, 10).text_at("error") == "time_taken"
+    expect schedule(red, 10).status() == 201
+  })
+}
+
+test "the manager can cancel a load until it starts" {
+  with_server(() => {
+    kiln = add_annealer()
+    (first, second) = (add_load(kiln, 10), add_load(kiln, 20))
+    expect add_member("ann").delete("/loads/{second}").status() == 403
+    expect manager().delete("/loads/{second}").status() == 204
+    expect manager().delete("/loads/{second}").status() == 404
+
+    move_clock(11h)
+    expect manager().delete("/loads/{first}").text_at("error") == "already_started"
+    expect manager().get("/loads").int_at("loads.size") == 0
+  })
+}
+
+test "the board holds 500 loads, and one that's over makes room" {
+  with_server(() => {
+    kiln = add_annealer()
+    for hour in 1..=500 { _ = add_load(kiln, hour) }
+    expect schedule(kiln, 501).text_at("error") == "too_many"
+    move_clock(1h)
+    expect schedule(kiln, 501).status() == 201
+  })
+}
