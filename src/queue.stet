@@ -1,0 +1,112 @@
+// How a change to one load moves those behind it. A queue is some waiting load and all the later
+// ones in its annealer, in order. Nothing here moves the start of the first.
+import ./cooling { CoolingTable, Millimeters }
+import ./load { Area, Batch, Late, Load, Name, Piece }
+
+// Each load starts as soon as it may: at its planned time, or when the one before it ends.
+spec fn is_back_to_back(loads: [Load]) -> Bool {
+  every i in 1..loads.size {
+    loads[i].starts == max(loads[i].batch.planned, loads[i - 1].ends)
+  }
+}
+
+// Whether a batch that's given the annealer at `from` keeps its promises, and is out by `until`.
+spec fn fits_between(batch: Batch, from: Moment, until: Moment) -> Bool {
+  ends = max(batch.planned, from) + batch.hours() * 1h
+  ends <= until and every piece in batch.pieces { ends <= piece.promised }
+}
+
+// Whether every promise would be kept if each load were given the annealer from its own handover to
+// the next. The first load is left to the caller.
+spec fn is_timetable(queue: [Load], handovers: [Moment]) -> Bool {
+  handovers.size == queue.size
+    and every i in 1..queue.size { fits_between(queue[i].batch, handovers[i - 1], handovers[i]) }
+}
+
+// The first load keeps its start, and those behind it keep their pieces and their promises.
+spec fn only_moves_the_rest(before: [Load], after: [Load]) -> Bool {
+  after.size == before.size
+    and after[0].starts == before[0].starts
+    and every i in 1..before.size { after[i].batch == before[i].batch }
+}
+
+// Returns the queue as it runs with `first` in its first load. Fails with the first load that would
+// end after one of its promises.
+fn with_first(queue: [Load], first: Batch) -> List<Load> {
+  require not queue.is_empty() and first.planned == queue[0].batch.planned
+  claim if succeeds {
+    only_moves_the_rest(queue, result) and result[0].batch == first and is_back_to_back(result)
+  }
+
+  claim every handovers: List<Moment> {
+    if is_timetable(queue, handovers) and fits_between(first, queue[0].starts, handovers[0]) {
+      succeeds
+    }
+  }
+
+  var loads: List<Load> = [Load(first, queue[0].starts)]
+  for i in 1..queue.size {
+    invariant loads.size == i
+    invariant every handovers: List<Moment> {
+      if is_timetable(queue, handovers) and fits_between(first, queue[0].starts, handovers[0]) {
+        loads[i - 1].ends <= handovers[i - 1]
+      }
+    }
+
+    loads.push(Load(queue[i].batch, loads[i - 1].ends))
+  }
+
+  loads
+}
+
+// A piece that has no promise yet.
+pub data Booking { id: Text, owner: Text, label: Name, thickness_mm: Millimeters, area_cm2: Area }
+
+pub data TooThick {}
+pub data NoRoom { free_cm2: Int }
+
+// Whether the load could run for at least that long, keep its promises and be out by `until`.
+spec fn could_run_for(load: Load, hours: Int, until: Moment) -> Bool {
+  ends = max(load.ends, load.starts + hours * 1h)
+  ends <= until and every piece in load.batch.pieces { ends <= piece.promised }
+}
+
+// Adds a piece to the end of the first load. Fails with TooThick, NoRoom or Late.
+pub fn book(queue: [Load], booking: Booking, cooling: CoolingTable, slack: Duration) -> List<Load> {
+  require not queue.is_empty() and slack >= 0s
+
+  // **One load at a time,** and nobody else's piece or promise is touched.
+  claim if succeeds {
+    is_back_to_back(result) and only_moves_the_rest(queue, result)
+  }
+
+  // The piece is the one that was asked for. It gets the table's hours, and is promised for the end
+  // of its load plus the slack.
+  claim if succeeds {
+    result[0].batch.pieces.last() is some(added)
+      and result[0].batch.pieces == queue[0].batch.pieces + [added]
+      and (added.id, added.owner) == (booking.id, booking.owner)
+      and (added.thickness_mm, added.area_cm2) == (booking.thickness_mm, booking.area_cm2)
+      and cooling.hours_for(added.thickness_mm) == added.hours
+      and added.promised == result[0].ends + slack
+  }
+
+  // **No needless refusal.** A piece that's on the table and has room is taken if there's any
+  // timetable at all that keeps the promises.
+  claim every handovers: List<Moment> {
+    if cooling.hours_for(booking.thickness_mm) is some(needed)
+        and booking.area_cm2 <= queue[0].batch.free_cm2()
+        and is_timetable(queue, handovers)
+        and could_run_for(queue[0], needed, handovers[0]) {
+      succeeds
+    }
+  }
+
+  first = queue[0]
+  Booking { id, owner, label, thickness_mm, area_cm2 } = booking
+  hours = cooling.hours_for(thickness_mm) else fail TooThick {}
+  promised = first.starts + max(first.batch.hours(), hours) * 1h + slack
+  piece = Piece { id, owner, label, thickness_mm, area_cm2, hours, promised }
+  fuller = first.batch.with_piece(piece) else fail NoRoom { free_cm2: first.batch.free_cm2() }
+  with_first(queue, fuller)
+}
