@@ -67,14 +67,19 @@ pub Load is store.Row
 pub Batch is store.Row
 
 // `promised` is the earliest of the promises that would be broken.
-pub data Late { planned: Moment, promised: Moment, ready: Moment }
+pub data Late { annealer: Text, planned: Moment, promised: Moment, ready: Moment }
 
 // Runs the batch at its planned time, or when the annealer is free if that's later.
 pub fn Load.new(take batch: Batch, free_at: Moment) -> Load {
   starts = max(batch.planned, free_at)
   ends = starts + batch.hours() * 1h
   if batch.pieces.min_by(piece => piece.promised) is some(first) and first.promised < ends {
-    fail Late { planned: batch.planned, promised: first.promised, ready: ends }
+    fail Late {
+      annealer: batch.annealer,
+      planned: batch.planned,
+      promised: first.promised,
+      ready: ends,
+    }
   }
 
   Load { batch, starts, ends }

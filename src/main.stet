@@ -10,6 +10,7 @@ import ./annealers
 import ./board
 import ./cooling_routes
 import ./members
+import ./pieces
 import ./state { database, manager_role }
 
 fn add_routes(edit router: http.Router<Text>) {
@@ -17,6 +18,7 @@ fn add_routes(edit router: http.Router<Text>) {
   board.add_routes(edit router)
   cooling_routes.add_routes(edit router)
   members.add_routes(edit router)
+  pieces.add_routes(edit router)
   router.health("/healthz", () => true)
 }
 

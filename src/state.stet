@@ -3,7 +3,7 @@ import error
 import server/saved_state { Tx }
 import server/store
 import ./cooling { CoolingTable }
-import ./load { Area, Load, Name }
+import ./load { Area, Load, Name, Piece }
 
 pub const member_role = 0
 pub const manager_role = 1
@@ -54,6 +54,21 @@ pub fn State.waiting_load(self, id: Str, now: Moment) -> Load {
   load
 }
 
+// Returns the load, and then the later ones in its annealer.
+pub fn State.queue_from(self, first: Load) -> List<Load> {
+  annealer = first.batch.annealer
+  @loads.all_by(it => it.place).under(annealer).from((annealer, first.batch.planned)).values()
+}
+
+// Saves those of a queue's loads that have changed.
+pub fn State.save_queue(edit self, queue: [Load]) {
+  for load in queue {
+    (id, saved) = @loads.find(it => it.place, (load.batch.annealer, load.batch.planned))
+      else panic("the queue came from the store")
+    if load != saved { @loads.put(id, load) }
+  }
+}
+
 pub State is saved_state.Stored {
   // A token may be revoked while a request that used it is still running.
   fn check_caller(self, user: saved_state.AppUser, _now: Moment) {
@@ -80,6 +95,15 @@ pub State is saved_state.Stored {
     })
 
     tx.guard_rule("an annealer runs one load at a time", in_turn)
+
+    same_promises = loads.all_changes(before.loads, (_, was, now) => keeps_promises(was, now))
+    tx.guard_rule("a promise never changes", same_promises)
+
+    only_own_pieces = tx.role >= manager_role or loads.all_changes(before.loads, (_, was, now) => {
+      pieces_of_others(was, tx.user_id) == pieces_of_others(now, tx.user_id)
+    })
+
+    tx.guard_rule("a member adds and withdraws only their own pieces", only_own_pieces)
   }
 }
 
@@ -96,4 +120,15 @@ fn State.is_clear_of_neighbors(self, load: Load) -> Bool {
   earlier = @loads.all_by(it => it.place).under(place.0).before(place).reversed().limit(1).values()
   later = @loads.all_by(it => it.place).under(place.0).after(place).limit(1).values()
   earlier.all(other => other.ends <= load.starts) and later.all(other => load.ends <= other.starts)
+}
+
+fn keeps_promises(before: Load?, after: Load?) -> Bool {
+  (some(was), some(now)) = (before, after) else return true
+  promises = Map.of(was.batch.pieces, piece => (piece.id[..], piece.promised))
+  now.batch.pieces.all(piece => promises.get(piece.id) is not some(it) or it == piece.promised)
+}
+
+fn pieces_of_others(load: Load?, member: Str) -> List<Piece> {
+  some(found) = load else return []
+  found.batch.pieces.filter(piece => piece.owner != member)
 }

@@ -2,7 +2,6 @@
 // would notice if a rule were weakened or removed.
 import ./cooling { Hours, Row }
 import ./glass { batch, hour, piece }
-import ./load { Piece }
 
 // Returns the name of the rule that refuses this edit, or none if it's allowed.
 fn broken_rule(before: State, user: Str, make_edit: fn(edit State)) -> Text? {
@@ -61,4 +60,21 @@ test "an annealer runs one load at a time" {
   broken =
     broken_rule(with_load(10), "manager", state => state.loads.put("b", load_at(planned, [bowl])))
   expect if planned is 7 | 13 { broken == rule } else { broken is none }
+}
+
+// Returns the rule that stops this user from replacing the pieces in Ann's load.
+fn refill(user: Str, pieces: [Piece]) -> Text? {
+  broken_rule(with_load(10), user, state => state.loads.put("a", load_at(10, pieces)))
+}
+
+test "a promise never changes" {
+  expect refill(each("ann", "manager"), [piece("vase", 4, each(98, 100))])
+    == "a promise never changes"
+}
+
+test "a member adds and withdraws only their own pieces" {
+  rule = "a member adds and withdraws only their own pieces"
+  both = [piece("vase", 4, 99), piece("bowl", 4, 99)]
+  expect refill("ann", both) is none and refill("bo", both) == rule
+  expect refill(each("ann", "manager"), []) is none and refill("bo", []) == rule
 }

@@ -46,3 +46,16 @@ pub fn schedule(annealer: Str, hour: Int) -> Reply {
 }
 
 pub fn add_load(annealer: Str, hour: Int) -> Text { schedule(annealer, hour).text_at("id") }
+
+// Like `with_server`, in a studio that has a cooling table.
+pub fn with_table(scene: fn()) {
+  with_server(() => {
+    expect supply_table([(6, 4), (12, 8), (25, 16), (50, 40)]).status() == 200
+    scene()
+  })
+}
+
+pub fn add_piece(member: TestClient, load: Str, thickness_mm: Int, area_cm2: Int = 100) -> Reply {
+  body = json.object().put("label", "{member.name}'s vase").put("thickness_mm", thickness_mm)
+  member.post("/loads/{load}/pieces", body.put("area_cm2", area_cm2).finish())
+}

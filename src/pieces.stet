@@ -1,0 +1,71 @@
+// The routes for members' pieces.
+import error
+import json { Json }
+import server/http { Created, Reply, Request, Response, SignedIn }
+import server/verbs { Verbs }
+import ./cooling { Millimeters }
+import ./load { Area, Late, Load, Name, Piece, Status }
+import ./queue { Booking, NoRoom, TooThick }
+import ./refusals
+import ./state { database }
+
+pub fn add_routes(edit router: http.Router<Text>) { router.write("POST /loads/:id/pieces", book) }
+
+const max_pieces_in_load = 200
+
+data PieceView is Json {
+  id: Text,
+  load: Text,
+  owner: Text,
+  label: Text,
+  thickness_mm: Int,
+  area_cm2: Int,
+  status: Status,
+  expected_ready: Moment,
+  promised_pickup: Moment,
+}
+
+fn view(load_id: Str, load: Load, piece: Piece, now: Moment) -> PieceView {
+  PieceView {
+    id: piece.id,
+    load: load_id,
+    owner: piece.owner,
+    label: piece.label,
+    thickness_mm: piece.thickness_mm,
+    area_cm2: piece.area_cm2,
+    status: load.status(now),
+    expected_ready: load.ends,
+    promised_pickup: piece.promised,
+  }
+}
+
+data NewPiece is Json { label: Name, thickness_mm: Millimeters, area_cm2: Area }
+
+// The queue is read, tested and saved in one change, so of two members who book at once, the second
+// is tested against the first one's promise.
+fn book(caller: SignedIn<Text>, request: Request, id: Str, new: NewPiece) -> Response {
+  database.write(request, caller, (state, tx) => {
+    load = state.waiting_load(id, tx.now)
+    if load.batch.pieces.size >= max_pieces_in_load {
+      fail error.conflict("a load holds at most {max_pieces_in_load} pieces", code: "too_many")
+    }
+
+    annealer = state.annealers.get(load.batch.annealer) else panic("annealers are never removed")
+    NewPiece { label, thickness_mm, area_cm2 } = new
+    booking = Booking { id: tx.new_id(), owner: tx.user_id, label, thickness_mm, area_cm2 }
+    slack = annealer.slack_hours * 1h
+    booked = queue.book(state.queue_from(load), booking, state.cooling, slack) catch e {
+      match e {
+        Late(late) => return refusals.breaks_promise(state, late)
+        NoRoom(room) =>
+          fail error.conflict("the load has {room.free_cm2} cm2 of shelf left", code: "no_room")
+        TooThick(_) =>
+          fail error.conflict("the cooling table doesn't cover that thickness", code: "too_thick")
+      }
+    }
+
+    state.save_queue(booked)
+    piece = booked[0].batch.pieces.last() else panic("the piece was just added")
+    Created(view(id, booked[0], piece, tx.now)).respond()
+  })
+}

@@ -1,0 +1,101 @@
+import tasks
+import server/scenarios { move_clock }
+import ./studio {
+  add_annealer, add_load, add_member, add_piece, at, manager, with_server, with_table,
+}
+
+with scenarios
+
+test "a member is promised the end of the load plus the annealer's slack" {
+  with_table(() => {
+    load = add_load(add_annealer(slack_hours: 3), 10)
+    vase = add_piece(add_member("ann"), load, 7)
+    expect vase.status() == 201
+    expect vase.text_at("expected_ready") == "{at(18)}"
+    expect vase.text_at("promised_pickup") == "{at(21)}"
+    expect manager().get("/loads").int_at("loads.0.cycle_hours") == 8
+    expect manager().delete("/loads/{load}").text_at("error") == "not_empty"
+  })
+}
+
+test "a refusal names the promise in a later load, and changes nothing" {
+  with_table(() => {
+    (ann, bo, kiln) = (add_member("ann"), add_member("bo"), add_annealer())
+    (first, second) = (add_load(kiln, 10), add_load(kiln, 14))
+    vase = add_piece(ann, second, 6)
+    before = bo.get("/loads").body
+
+    refused = add_piece(bo, first, 25)
+    expect refused.status() == 409 and refused.text_at("error") == "breaks_promise"
+    expect refused.text_at("load") == second
+    expect refused.text_at("promised_pickup") == "{at(24)}"
+    expect refused.text_at("would_be_ready") == "{at(30)}"
+    expect not refused.contains(vase.text_at("owner"))
+    expect bo.get("/loads").body == before
+
+    // A shorter delay fits in Ann's slack, and another annealer doesn't affect her at all.
+    expect add_piece(bo, first, 12).status() == 201
+    expect add_piece(bo, add_load(add_annealer(), 10), 50).status() == 201
+    expect bo.get("/loads").text_at("loads.2.starts") == "{at(18)}"
+  })
+}
+
+test "a load that was held up takes pieces until it really starts" {
+  with_table(() => {
+    (ann, kiln) = (add_member("ann"), add_annealer())
+    first = add_load(kiln, 10)
+    expect add_piece(ann, first, 25).status() == 201
+    second = add_load(kiln, 12)
+
+    move_clock(13h)
+    expect add_piece(ann, first, 6).text_at("error") == "already_started"
+    expect add_piece(ann, second, 6).text_at("expected_ready") == "{at(30)}"
+    move_clock(13h)
+    expect add_piece(ann, second, 6).text_at("error") == "already_started"
+  })
+}
+
+test "a piece needs a load, a row of the table and room" {
+  with_table(() => {
+    (ann, load) = (add_member("ann"), add_load(add_annealer(), 10))
+    expect add_piece(ann, "nowhere", 6).status() == 404
+    expect add_piece(ann, load, 0).status() == 400
+    expect add_piece(ann, load, 51).text_at("error") == "too_thick"
+    expect add_piece(ann, load, 6, area_cm2: 1_001).text_at("error") == "no_room"
+    for _ in 0..200 { expect add_piece(ann, load, 6, area_cm2: 1).status() == 201 }
+    expect add_piece(ann, load, 6, area_cm2: 1).text_at("error") == "too_many"
+  })
+}
+
+test "nothing can be booked before there's a table" {
+  with_server(() => {
+    expect add_piece(manager(), add_load(add_annealer(), 10), 1).text_at("error") == "too_thick"
+  })
+}
+
+test "of two additions at once that each fit in a promise's slack, but not together, one is refused" {
+  with_table(() => {
+    (members, kiln) = ([add_member("ann"), add_member("bo")], add_annealer())
+    loads = [add_load(kiln, 10), add_load(kiln, 11), add_load(kiln, 12)]
+    expect add_piece(manager(), loads[2], 6).text_at("promised_pickup") == "{at(22)}"
+
+    replies = simulate(only: [], () => tasks.map_index(2, i => {
+      add_piece(members[i], loads[i], [12, 6][i])
+    }))
+
+    expect replies.map(reply => reply.status()).sorted() == [201, 409]
+    expect replies.any(reply => reply.contains("breaks_promise"))
+  })
+}
+
+test "of several members who want the last of the shelf at once, one gets it" {
+  with_table(() => {
+    members = ["ann", "bo", "cy"].map(name => add_member(name))
+    load = add_load(add_annealer(), 10)
+    statuses = simulate(only: [], () => tasks.map_index(3, i => {
+      add_piece(members[i], load, 6, area_cm2: 600).status()
+    }))
+
+    expect statuses.sorted() == [201, 409, 409]
+  })
+}
