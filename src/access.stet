@@ -1,8 +1,11 @@
-// Who the caller is. The manager's tokens come from a setting, and members' from the store.
+// Who the caller is, and whose pieces they may handle.
+// The manager's tokens come from a setting, and members' from the store.
 import codec
 import server/auth
 import server/config
 import server/http
+import server/saved_state { Tx }
+import ./load { Piece }
 import ./state { database, manager_role, member_role }
 
 pub type Manager = http.Staff<Text>
@@ -18,3 +21,12 @@ pub fn sign_in(managers: config.Tokens, request: http.SignInRequest) -> auth.Sig
     :found(id, member_role)
   })
 }
+
+pub data Person { id: Text, is_manager: Bool }
+
+// Who a change is for, which a handler can't set.
+pub fn writer(tx: Tx) -> Person {
+  Person { id: tx.user_id, is_manager: tx.role >= manager_role }
+}
+
+pub fn Person.may_handle(self, piece: Piece) -> Bool { @is_manager or piece.owner == @id }

@@ -53,6 +53,12 @@ pub fn Batch.with_piece(self, piece: Piece) -> Batch? {
   Batch { ..self, pieces: @pieces + [piece] }
 }
 
+pub fn Batch.without_piece(self, id: Str) -> Batch {
+  claim result.pieces == @pieces.filter(piece => piece.id != id)
+
+  Batch { ..self, pieces: @pieces.filter(piece => piece.id != id) }
+}
+
 pub type Load { pub readonly batch: Batch, pub readonly starts: Moment, pub readonly ends: Moment }
   // **Nothing cracks.** Every piece is in the annealer for as long as it needs.
   claim every piece in @batch.pieces { @starts + piece.hours * 1h <= @ends }

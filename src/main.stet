@@ -27,7 +27,11 @@ fn main() {
   host = settings.host("HOST") else "127.0.0.1"
   port = settings.port("PORT") else 8080
   managers = config.tokens_from_env("MANAGER_TOKENS")
-  http_config = http.Config { max_body: 65_536, staff_role: manager_role, logged_params: ["id"] }
+  http_config = http.Config {
+    max_body: 65_536,
+    staff_role: manager_role,
+    logged_params: ["id", "piece"],
+  }
 
   // Check the settings first, since opening the data may upgrade it, and that can't be undone.
   http_config.validate(host)

@@ -3,13 +3,17 @@ import error
 import json { Json }
 import server/http { Created, Reply, Request, Response, SignedIn }
 import server/verbs { Verbs }
+import ./access
 import ./cooling { Millimeters }
 import ./load { Area, Late, Load, Name, Piece, Status }
-import ./queue { Booking, NoRoom, TooThick }
+import ./queue { Booking, NoRoom, NoSuchPiece, NotYours, TooThick }
 import ./refusals
 import ./state { database }
 
-pub fn add_routes(edit router: http.Router<Text>) { router.write("POST /loads/:id/pieces", book) }
+pub fn add_routes(edit router: http.Router<Text>) {
+  router.write("POST /loads/:id/pieces", book)
+  router.write("DELETE /loads/:id/pieces/:piece", withdraw)
+}
 
 const max_pieces_in_load = 200
 
@@ -67,5 +71,21 @@ fn book(caller: SignedIn<Text>, request: Request, id: Str, new: NewPiece) -> Res
     state.save_queue(booked)
     piece = booked[0].batch.pieces.last() else panic("the piece was just added")
     Created(view(id, booked[0], piece, tx.now)).respond()
+  })
+}
+
+fn withdraw(caller: SignedIn<Text>, request: Request, id: Str, piece: Str) -> Response {
+  database.write(request, caller, (state, tx) => {
+    load = state.waiting_load(id, tx.now)
+    lighter = queue.withdraw(state.queue_from(load), piece, access.writer(tx)) catch e {
+      match e {
+        NoSuchPiece(_) => fail error.not_found()
+        NotYours(_) => fail error.forbidden("only its owner or the manager can withdraw a piece")
+        Late(_) => panic("a withdrawal makes no load later")
+      }
+    }
+
+    state.save_queue(lighter)
+    http.empty(204)
   })
 }

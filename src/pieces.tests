@@ -1,7 +1,7 @@
 import tasks
 import server/scenarios { move_clock }
 import ./studio {
-  add_annealer, add_load, add_member, add_piece, at, manager, with_server, with_table,
+  add_annealer, add_load, add_member, add_piece, at, manager, path_of, with_server, with_table,
 }
 
 with scenarios
@@ -97,5 +97,39 @@ test "of several members who want the last of the shelf at once, one gets it" {
     }))
 
     expect statuses.sorted() == [201, 409, 409]
+  })
+}
+
+test "only its owner or the manager can withdraw a piece" {
+  with_table(() => {
+    (ann, bo, load) = (add_member("ann"), add_member("bo"), add_load(add_annealer(), 10))
+    expect add_piece(bo, load, 6).status() == 201
+    path = path_of(add_piece(ann, load, 12))
+    expect bo.delete(path).status() == 403
+    expect add_member("manager").delete(path).status() == 403  // The name gives no role.
+
+    allowed = [ann, manager()][each(0, 1)]
+    expect allowed.delete(path).status() == 204
+    expect allowed.delete(path).status() == 404
+    expect bo.get("/loads").int_at("loads.0.piece_count") == 1
+    expect bo.get("/loads").int_at("loads.0.cycle_hours") == 4
+  })
+}
+
+test "a withdrawn piece's promise no longer stands in anyone's way" {
+  with_table(() => {
+    (ann, bo, load) = (add_member("ann"), add_member("bo"), add_load(add_annealer(), 10))
+    thin = add_piece(ann, load, 6)
+    expect add_piece(bo, load, 50).status() == 409
+    expect ann.delete(path_of(thin)).status() == 204
+    expect add_piece(bo, load, 50).status() == 201
+  })
+}
+
+test "a piece can't be taken out of a load that has started" {
+  with_table(() => {
+    vase = add_piece(add_member("ann"), add_load(add_annealer(), 10), 6)
+    move_clock(11h)
+    expect manager().delete(path_of(vase)).text_at("error") == "already_started"
   })
 }

@@ -1,5 +1,6 @@
 // How a change to one load moves those behind it. A queue is some waiting load and all the later
 // ones in its annealer, in order. Nothing here moves the start of the first.
+import ./access { Person }
 import ./cooling { CoolingTable, Millimeters }
 import ./load { Area, Batch, Late, Load, Name, Piece }
 
@@ -109,4 +110,41 @@ pub fn book(queue: [Load], booking: Booking, cooling: CoolingTable, slack: Durat
   piece = Piece { id, owner, label, thickness_mm, area_cm2, hours, promised }
   fuller = first.batch.with_piece(piece) else fail NoRoom { free_cm2: first.batch.free_cm2() }
   with_first(queue, fuller)
+}
+
+pub data NoSuchPiece {}
+pub data NotYours {}
+
+// Takes a piece out of the first load, whose cycle may then be shorter.
+pub fn withdraw(queue: [Load], id: Str, person: Person) -> List<Load> {
+  require not queue.is_empty()
+  claim if succeeds {
+    is_back_to_back(result)
+      and only_moves_the_rest(queue, result)
+      and result[0].batch.pieces == queue[0].batch.pieces.filter(piece => piece.id != id)
+  }
+
+  // **Only the owner or the manager.** Nobody else can make a piece leave its load.
+  claim if succeeds and not person.is_manager {
+    every piece in queue[0].batch.pieces {
+      piece.owner == person.id or result[0].batch.pieces.has(piece)
+    }
+  }
+
+  // The manager always can, and so can the owner.
+  claim if is_back_to_back(queue)
+      and queue[0].batch.pieces.any(piece => piece.id == id)
+      and (person.is_manager
+        or queue[0].batch.pieces.all(it => it.id != id or it.owner == person.id)) {
+    succeeds
+  }
+
+  batch = queue[0].batch
+  if not batch.pieces.any(piece => piece.id == id) { fail NoSuchPiece {} }
+  if batch.pieces.any(piece => piece.id == id and not person.may_handle(piece)) { fail NotYours {} }
+
+  // The times that the loads have now still keep every promise.
+  spec handovers = queue.map(load => load.ends)
+  prove if is_back_to_back(queue) { is_timetable(queue, handovers) }
+  with_first(queue, batch.without_piece(id))
 }

@@ -54,3 +54,14 @@ test "a piece that's off the table or too wide is refused" {
   expect book_bowl(queue, 41) fails TooThick {}
   expect book_bowl(queue, 4, area_cm2: 901) fails NoRoom { free_cm2: 900 }
 }
+
+test "withdrawing the thickest piece brings later loads forward, as far as their planned starts" {
+  queue = queue_of([
+    batch(10, [piece("a", 4, 99), piece("b", 20, 99)]),
+    batch(12, [piece("c", 4, 99)]),
+    batch(25, []),
+  ])
+
+  after = withdraw(queue, "b", Person { id: "ann", is_manager: false })
+  expect after.map(load => load.starts) == [hour(10), hour(14), hour(25)]
+}

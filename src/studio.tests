@@ -59,3 +59,8 @@ pub fn add_piece(member: TestClient, load: Str, thickness_mm: Int, area_cm2: Int
   body = json.object().put("label", "{member.name}'s vase").put("thickness_mm", thickness_mm)
   member.post("/loads/{load}/pieces", body.put("area_cm2", area_cm2).finish())
 }
+
+// Returns the path at which a piece that was booked can be withdrawn.
+pub fn path_of(piece: Reply) -> Text {
+  "/loads/{piece.text_at("load")}/pieces/{piece.text_at("id")}"
+}
