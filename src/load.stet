@@ -2,7 +2,7 @@
 // for every load that's stored or shown.
 import json
 import server/store
-import ./cooling { Hours, Millimeters }
+import ./cooling { CoolingTable, Hours, Millimeters }
 
 pub type Name = Text where 1 <= it.size <= 100
 
@@ -57,6 +57,29 @@ pub fn Batch.without_piece(self, id: Str) -> Batch {
   claim result.pieces == @pieces.filter(piece => piece.id != id)
 
   Batch { ..self, pieces: @pieces.filter(piece => piece.id != id) }
+}
+
+// Gives each piece the hours that the table asks for. Returns none if one is too thick for it.
+pub fn Batch.with_table(self, cooling: CoolingTable) -> Batch? {
+  claim (result is none) == @pieces.any(piece => cooling.hours_for(piece.thickness_mm) is none)
+  claim if result is some(updated) { updated.follows(cooling, self) }
+
+  var pieces = List<Piece>()
+  for piece in @pieces {
+    pieces.push(Piece { ..piece, hours: try cooling.hours_for(piece.thickness_mm) })
+  }
+
+  Batch { ..self, pieces }
+}
+
+// Whether this is `before`, with the table's hours and nothing else changed.
+pub spec fn Batch.follows(self, cooling: CoolingTable, before: Batch) -> Bool {
+  (@annealer, @capacity_cm2, @planned) == (before.annealer, before.capacity_cm2, before.planned)
+    and @pieces.size == before.pieces.size
+    and every i, piece in @pieces {
+      cooling.hours_for(piece.thickness_mm) == piece.hours
+        and piece == Piece { ..before.pieces[i], hours: piece.hours }
+    }
 }
 
 pub type Load { pub readonly batch: Batch, pub readonly starts: Moment, pub readonly ends: Moment }

@@ -148,3 +148,22 @@ pub fn withdraw(queue: [Load], id: Str, person: Person) -> List<Load> {
   prove if is_back_to_back(queue) { is_timetable(queue, handovers) }
   with_first(queue, batch.without_piece(id))
 }
+
+// Returns the queue as it runs under a new table. Fails with TooThick or Late.
+pub fn with_table(queue: [Load], cooling: CoolingTable) -> List<Load> {
+  require not queue.is_empty()
+  claim if succeeds {
+    result.size == queue.size
+      and result[0].starts == queue[0].starts
+      and is_back_to_back(result)
+      and every i, load in result { load.batch.follows(cooling, queue[i].batch) }
+  }
+
+  var loads = List<Load>()
+  for load in queue {
+    batch = load.batch.with_table(cooling) else fail TooThick {}
+    loads.push(Load(batch, loads.last()?.ends else load.starts))
+  }
+
+  loads
+}

@@ -54,6 +54,19 @@ pub fn State.waiting_load(self, id: Str, now: Moment) -> Load {
   load
 }
 
+// Returns each annealer's first waiting load.
+pub fn State.next_loads(self, now: Moment) -> List<Load> {
+  @annealers.all().keys().filter_map(annealer => {
+    var next: Load? = none
+    for row in @loads.all_by(it => it.place).under(annealer).reversed() {
+      if row.value().status(now) is not :waiting { break }
+      next = row.value()
+    }
+
+    next
+  })
+}
+
 // Returns the load, and then the later ones in its annealer.
 pub fn State.queue_from(self, first: Load) -> List<Load> {
   annealer = first.batch.annealer
@@ -96,6 +109,18 @@ pub State is saved_state.Stored {
 
     tx.guard_rule("an annealer runs one load at a time", in_turn)
 
+    // A new table applies to every waiting load, including any that the change left alone.
+    full_cycles = loads.all_changes(before.loads, (_, _, now) => {
+      now is not some(load) or has_full_cycle(load, cooling)
+    })
+      and (cooling.rows == before.cooling.rows
+        or loads
+          .all_by(it => it.ends)
+          .after(tx.now)
+          .values()
+          .all(load => { load.starts <= tx.now or has_full_cycle(load, cooling) }))
+    tx.guard_rule("a load gets the cycle that its thickest piece needs", full_cycles)
+
     same_promises = loads.all_changes(before.loads, (_, was, now) => keeps_promises(was, now))
     tx.guard_rule("a promise never changes", same_promises)
 
@@ -120,6 +145,11 @@ fn State.is_clear_of_neighbors(self, load: Load) -> Bool {
   earlier = @loads.all_by(it => it.place).under(place.0).before(place).reversed().limit(1).values()
   later = @loads.all_by(it => it.place).under(place.0).after(place).limit(1).values()
   earlier.all(other => other.ends <= load.starts) and later.all(other => load.ends <= other.starts)
+}
+
+fn has_full_cycle(load: Load, cooling: CoolingTable) -> Bool {
+  thickest = load.batch.pieces.max_by(piece => piece.thickness_mm) else return true
+  cooling.hours_for(thickest.thickness_mm) is some(hours) and load.starts + hours * 1h <= load.ends
 }
 
 fn keeps_promises(before: Load?, after: Load?) -> Bool {

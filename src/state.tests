@@ -78,3 +78,10 @@ test "a member adds and withdraws only their own pieces" {
   expect refill("ann", both) is none and refill("bo", both) == rule
   expect refill(each("ann", "manager"), []) is none and refill("bo", []) == rule
 }
+
+test "a load gets the cycle that its thickest piece needs" {
+  rule = "a load gets the cycle that its thickest piece needs"
+  expect refill("ann", [piece("vase", 3, 99)]) == rule
+  expect broken_rule(with_load(10), "manager", state => { state.cooling = taking(5) }) == rule
+  expect broken_rule(with_load(-1), "manager", state => { state.cooling = taking(5) }) is none
+}
