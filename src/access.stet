@@ -24,6 +24,10 @@ pub fn sign_in(managers: config.Tokens, request: http.SignInRequest) -> auth.Sig
 
 pub data Person { id: Text, is_manager: Bool }
 
+pub fn reader(caller: http.SignedIn<Text>) -> Person {
+  Person { id: caller.id, is_manager: caller.role >= manager_role }
+}
+
 // Who a change is for, which a handler can't set.
 pub fn writer(tx: Tx) -> Person {
   Person { id: tx.user_id, is_manager: tx.role >= manager_role }

@@ -11,6 +11,8 @@ import ./refusals
 import ./state { database }
 
 pub fn add_routes(edit router: http.Router<Text>) {
+  router.read("GET /pieces", list_mine)
+  router.read("GET /loads/:id/pieces", list_in_load)
   router.write("POST /loads/:id/pieces", book)
   router.write("DELETE /loads/:id/pieces/:piece", withdraw)
 }
@@ -41,6 +43,31 @@ fn view(load_id: Str, load: Load, piece: Piece, now: Moment) -> PieceView {
     expected_ready: load.ends,
     promised_pickup: piece.promised,
   }
+}
+
+data PieceList is Json { pieces: List<PieceView>, next: Text? = none }
+data Wanted is http.Query { from: Text = "" }
+
+// A page has the caller's pieces in up to 50 loads, with the latest planned start first.
+fn list_mine(caller: SignedIn<Text>, request: Request, wanted: Wanted) -> PieceList {
+  now = Clock.now()
+  database.read(request, state => {
+    loads = state.loads.all_by(it => it.owner).under(caller.id).reversed()
+    page = loads.page(wanted.from, 50, (id, load) => {
+      mine = load.batch.pieces.filter(piece => piece.owner == caller.id)
+      mine.map(piece => view(id, load, piece, now))
+    })
+
+    PieceList { pieces: page.items.flat_map(pieces => pieces), next: page.next }
+  })
+}
+
+// The manager sees every piece, and a member only their own.
+fn list_in_load(caller: SignedIn<Text>, id: Str) -> PieceList {
+  load = error.found(database.state().loads.get(id))
+  (person, now) = (access.reader(caller), Clock.now())
+  visible = load.batch.pieces.filter(piece => person.may_handle(piece))
+  PieceList { pieces: visible.map(piece => view(id, load, piece, now)) }
 }
 
 data NewPiece is Json { label: Name, thickness_mm: Millimeters, area_cm2: Area }

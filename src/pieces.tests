@@ -133,3 +133,46 @@ test "a piece can't be taken out of a load that has started" {
     expect manager().delete(path_of(vase)).text_at("error") == "already_started"
   })
 }
+
+test "a member sees only their own pieces, and the manager sees a whole load" {
+  with_table(() => {
+    (ann, bo, load) = (add_member("ann"), add_member("bo"), add_load(add_annealer(), 10))
+    vase = add_piece(ann, load, 12)
+    expect add_piece(bo, load, 6).status() == 201
+    for path in ["/pieces", "/loads/{load}/pieces"] {
+      expect ann.get(path).body == `{"pieces":[` + vase.body + "]}"
+    }
+
+    expect manager().get("/loads/{load}/pieces").int_at("pieces.size") == 2
+    expect manager().get("/pieces").int_at("pieces.size") == 0
+  })
+}
+
+test "a member can follow a piece until it's done, and its promise stays as it was" {
+  with_table(() => {
+    (ann, load) = (add_member("ann"), add_load(add_annealer(), 10))
+    expect add_piece(ann, load, 6).text_at("expected_ready") == "{at(14)}"
+    expect add_piece(add_member("bo"), load, 12).status() == 201
+    for status in ["waiting", "cooling", "done"] {
+      mine = ann.get("/pieces")
+      expect mine.text_at("pieces.0.status") == status
+      expect mine.text_at("pieces.0.expected_ready") == "{at(18)}"
+      expect mine.text_at("pieces.0.promised_pickup") == "{at(20)}"
+      move_clock(11h)
+    }
+  })
+}
+
+test "a member's pieces come in pages, latest first" {
+  with_table(() => {
+    (ann, kiln) = (add_member("ann"), add_annealer())
+    loads = List.filled_by(51, day => add_load(kiln, 24 * (day + 1)))
+    for load in loads + [loads[50]] { expect add_piece(ann, load, 6).status() == 201 }
+
+    first = ann.get("/pieces")
+    expect first.int_at("pieces.size") == 51 and first.text_at("pieces.0.load") == loads[50]
+    last = ann.get("/pieces?from={first.text_at("next")}")
+    expect last.int_at("pieces.size") == 1 and last.text_at("pieces.0.load") == loads[0]
+    expect not last.contains(`"next"`)
+  })
+}

@@ -24,12 +24,19 @@ pub MemberIndexes is store.Indexes<Text, Member> {
 }
 
 // An annealer runs its loads in the order of their planned starts, which is that of `place`.
-pub data LoadIndexes { place: store.Index<(Text, Moment)>, ends: store.Index<Moment> }
+pub data LoadIndexes {
+  place: store.Index<(Text, Moment)>,
+  ends: store.Index<Moment>,
+  owner: store.Index<(Text, Moment)>,
+}
 
 pub LoadIndexes is store.Indexes<Text, Load> {
   fn add_keys(edit self, _id: Text, load: Load) {
     @place.add_unique((load.batch.annealer, load.batch.planned))
     @ends.add(load.ends)
+    for owner in Set.of(load.batch.pieces.map(piece => piece.owner[..])) {
+      @owner.add((owner, load.batch.planned))
+    }
   }
 }
 
