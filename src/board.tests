@@ -1,5 +1,7 @@
 import server/scenarios { move_clock }
-import ./studio { add_annealer, add_load, add_member, at, manager, schedule, with_server }
+import ./studio {
+  add_annealer, add_load, add_member, add_piece, at, manager, schedule, with_server, with_table,
+}
 
 with scenarios
 
@@ -48,5 +50,14 @@ test "the board holds 500 loads, and one that's over makes room" {
     expect schedule(kiln, 501).text_at("error") == "too_many"
     move_clock(1h)
     expect schedule(kiln, 501).status() == 201
+  })
+}
+
+test "the board shows a load's totals, and not whose pieces are in it" {
+  with_table(() => {
+    vase = add_piece(add_member("ann"), add_load(add_annealer(), 10), 6)
+    board = add_member("bo").get("/loads")
+    expect board.int_at("loads.0.piece_count") == 1 and board.int_at("loads.0.free_cm2") == 900
+    for field in ["id", "owner", "label"] { expect not board.contains(vase.text_at(field)) }
   })
 }

@@ -1,0 +1,74 @@
+// Tests that cover the whole server: failures, access and generated requests. The last two find
+// new routes by themselves.
+import tasks
+import server/access_test { Customer }
+import server/request_search
+import server/scenarios { Reply, TestClient, power_loss, start }
+import ./studio {
+  add_annealer, add_load, add_member, add_piece, at, enroll, holder_of, manager, supply_table,
+  with_table,
+}
+
+with scenarios
+
+test "whatever fails, a booking that was acknowledged is kept, and a retry doesn't book it twice" {
+  with_table(() => {
+    (ann, kiln) = (add_member("ann"), add_annealer(slack_hours: 12))
+    loads = [add_load(kiln, 10), add_load(kiln, 11), add_load(kiln, 12)]
+    replies = simulate(() => tasks.map_index(2, i => book_with_key(ann, loads[i])))
+
+    saved = ann.get("/pieces")
+    for reply in replies {
+      if reply.end is :status(201) { expect saved.contains(reply.text_at("id")) }
+    }
+
+    for load in loads[..2] { expect book_with_key(ann, load).status() == 201 }
+    power_loss()
+    start([])
+    expect ann.get("/pieces").int_at("pieces.size") == 2
+    expect ann.get("/loads").text_at("loads.2.starts") == "{at(18)}"
+  })
+}
+
+fn book_with_key(member: TestClient, load: Str) -> Reply {
+  add_piece(member.with_header("idempotency-key", load), load, 6)
+}
+
+// The annealers and their loads belong to the whole studio, and not to a member.
+fn with_loads(scene: fn()) {
+  with_table(() => {
+    kiln = add_annealer()
+    for hour in [100, 102, 104] { _ = add_load(kiln, hour) }
+    scene()
+  })
+}
+
+fn set_up_customer(name: Str) -> Customer {
+  expect supply_table([(6, 4), (12, 8), (25, 16), (50, 40)]).status() == 200
+  issued = enroll(name)
+  member = holder_of(name, issued)
+
+  // The piece is tiny, since the other customer's generated requests may have used the shelf.
+  load = member.get("/loads").text_at("loads.0.id")
+  expect add_piece(member, load, 6, area_cm2: 1).status() == 201
+  revoke = manager().new_request("DELETE", "/members/{issued.text_at("id")}/token", "")
+  Customer {
+    people: [member],
+    staff: [manager()],
+    staff_only: [
+      "/members/*", "POST /annealers", "PUT /cooling-table", "POST /loads", "DELETE /loads/:id",
+    ],
+    leavers: [(member, revoke)],
+  }
+}
+
+test "no route shows or changes another member's piece, or lets a member act as the manager" {
+  set_time_limit(5m)
+
+  // The board adds up everyone's pieces. board.tests checks that it shows none of them.
+  access_test.run(with_loads, set_up_customer, [:shared_reply("GET /loads")])
+}
+
+test "no sequence of requests breaks a rule" (seed: request_search.Seed) {
+  request_search.run(with_loads, seed, set_up_customer)
+}
