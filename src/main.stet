@@ -16,10 +16,15 @@ import ./state { database, manager_role }
 fn add_routes(edit router: http.Router<Text>) {
   annealers.add_routes(edit router)
   board.add_routes(edit router)
-  cooling_routes.add_routes(edit router)
   members.add_routes(edit router)
-  pieces.add_routes(edit router)
   router.health("/healthz", () => true)
+
+  // One of these can move every load on the board. At the largest, that takes about half a second,
+  // which is too near the default limit.
+  router.with(http.Options { cpu: 5s }, group => {
+    cooling_routes.add_routes(edit group)
+    pieces.add_routes(edit group)
+  })
 }
 
 fn main() {
