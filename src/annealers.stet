@@ -10,6 +10,7 @@ import ./state { Annealer, SlackHours, database }
 pub fn add_routes(edit router: http.Router<Text>) {
   router.read("GET /annealers", list)
   router.write("POST /annealers", create)
+  router.write("PUT /annealers/:id", correct)
 }
 
 const max_annealers = 100
@@ -30,6 +31,10 @@ fn list(_: SignedIn<Text>, request: Request) -> AnnealerList {
 
 data NewAnnealer is Json { name: Name, capacity_cm2: Area, slack_hours: SlackHours = 6 }
 
+fn NewAnnealer.row(self) -> Annealer {
+  Annealer { name: @name, capacity_cm2: @capacity_cm2, slack_hours: @slack_hours }
+}
+
 fn create(manager: Manager, request: Request, new: NewAnnealer) -> Response {
   database.write(request, manager, (state, tx) => {
     if state.annealers.size() >= max_annealers {
@@ -37,9 +42,20 @@ fn create(manager: Manager, request: Request, new: NewAnnealer) -> Response {
     }
 
     id = tx.new_id()
-    NewAnnealer { name, capacity_cm2, slack_hours } = new
-    annealer = Annealer { name, capacity_cm2, slack_hours }
-    state.annealers.insert(id, annealer)
-    Created(view(id, annealer)).respond()
+    state.annealers.insert(id, new.row())
+    Created(view(id, new.row())).respond()
+  })
+}
+
+// A load keeps the capacity that it was scheduled with, so that can't change while one is waiting.
+fn correct(manager: Manager, request: Request, id: Str, new: NewAnnealer) -> Response {
+  database.write(request, manager, (state, tx) => {
+    is_resized = error.found(state.annealers.get(id)).capacity_cm2 != new.capacity_cm2
+    if is_resized and state.next_loads(tx.now).any(load => load.batch.annealer == id) {
+      fail error.conflict("the capacity can't change while loads are waiting", code: "has_loads")
+    }
+
+    state.annealers.put(id, new.row())
+    http.json_of(200, view(id, new.row()))
   })
 }

@@ -1,5 +1,5 @@
 import server/scenarios { anonymous, kill, start }
-import ./studio { add_annealer, manager, with_server }
+import ./studio { add_annealer, add_load, add_piece, at, manager, with_server, with_table }
 
 with scenarios
 
@@ -21,5 +21,29 @@ test "a stranger, an annealer with no shelf and a 101st annealer are refused" {
     for _ in 0..100 { _ = add_annealer() }
     expect manager().post("/annealers", `{"name":"a","capacity_cm2":1}`).text_at("error")
       == "too_many"
+  })
+}
+
+test "new slack applies to later bookings, and leaves earlier promises alone" {
+  with_table(() => {
+    kiln = add_annealer()
+    load = add_load(kiln, 10)
+    expect add_piece(manager(), load, 6).status() == 201
+    tighter = `{"name":"Blue","capacity_cm2":1000,"slack_hours":1}`
+    expect manager().put("/annealers/{kiln}", tighter).text_at("name") == "Blue"
+    expect add_piece(manager(), load, 6).text_at("promised_pickup") == "{at(15)}"
+    expect manager().get("/pieces").text_at("pieces.0.promised_pickup") == "{at(20)}"
+  })
+}
+
+test "an annealer's capacity can change only while none of its loads is waiting" {
+  with_server(() => {
+    (busy, idle) = (add_annealer(), add_annealer())
+    _ = add_load(busy, 10)
+    smaller = `{"name":"Blue","capacity_cm2":500}`
+    expect manager().put("/annealers/{busy}", smaller).text_at("error") == "has_loads"
+    expect manager().put("/annealers/nowhere", smaller).status() == 404
+    expect manager().put("/annealers/{idle}", smaller).status() == 200
+    expect studio.schedule(idle, 10).int_at("free_cm2") == 500
   })
 }

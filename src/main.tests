@@ -56,7 +56,11 @@ fn set_up_customer(name: Str) -> Customer {
     people: [member],
     staff: [manager()],
     staff_only: [
-      "/members/*", "POST /annealers", "PUT /cooling-table", "POST /loads", "DELETE /loads/:id",
+      "/members/*",
+      "POST PUT /annealers/*",
+      "PUT /cooling-table",
+      "POST /loads",
+      "DELETE /loads/:id",
     ],
     leavers: [(member, revoke)],
   }
