@@ -1,5 +1,9 @@
+import tasks
 import server/scenarios { as_user, count_writes_containing }
-import ./studio { add_member, enroll, holder_of, manager, with_server }
+import ./studio {
+  add_annealer, add_load, add_member, add_piece, enroll, holder_of, manager, with_server,
+  with_table,
+}
 
 with scenarios
 
@@ -35,5 +39,23 @@ test "a token stops working when it's replaced or revoked" {
     expect holder_of("ann", second).get("/annealers").status() == 401
     expect manager().get("/members").json_at("members.0.has_token") == "false"
     expect manager().delete("/members/nobody/token").status() == 404
+  })
+}
+
+test "a booking that races with its token's revocation is saved before it, or not at all" {
+  with_table(() => {
+    (issued, load) = (enroll("ann"), add_load(add_annealer(), 10))
+    (count_once_revoked, status) = simulate(
+      only: [],
+      () => tasks.all(
+        () => {
+          expect manager().delete("/members/{issued.text_at("id")}/token").status() == 204
+          manager().get("/loads").int_at("loads.0.piece_count")
+        },
+        () => add_piece(holder_of("ann", issued), load, 6).status(),
+      ),
+    )
+
+    expect status == if count_once_revoked == 1 { 201 } else { 401 }
   })
 }
