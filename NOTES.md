@@ -19,3 +19,28 @@
    my piece.
 6. Only the manager sets up annealers, schedules loads, supplies the table and hands out tokens.
 7. A booking that I was told about is never lost.
+
+## Other rules
+- Thickness is in whole millimeters, so round up. One between two rows takes the thicker row, and
+  one past the last row is refused, as is every piece until there's a table.
+- A table's rows must get thicker, and their hours can't go down. A new table must cover every piece
+  that's waiting.
+- A cycle's hours are all the time that a load occupies its annealer, so the table should include
+  loading and unloading.
+- A load that ends exactly at a promised time keeps that promise.
+- An annealer runs its loads in the order of their planned starts, and no two may have the same one.
+- An empty load takes no time, and lapses when its turn comes.
+- A withdrawal or a quicker table brings later loads forward, but never before their planned starts.
+  Promises stay as they were.
+- A load can't be moved. The manager withdraws its pieces, cancels it and schedules another. Nobody
+  is notified.
+- A change of slack applies to later bookings. Capacity can't change while the annealer has a load
+  waiting, and an annealer can't be removed.
+- A member whose token is revoked keeps their pieces and promises, until the manager withdraws them.
+- A manager's pieces belong to their name in `MANAGER_TOKENS`.
+- Loads that are done are kept for good, and their pieces stay in `GET /pieces`.
+- Time is the machine's clock. If that's set back past a load's start, the load counts as waiting
+  again.
+- The limits are 100 annealers, 500 loads that aren't done, 200 pieces in a load, starts up to 3,650
+  days ahead, 1,000 mm, 10,000 hours of cooling, 720 hours of slack, 1,000,000 cm², and 100 bytes in
+  a name or a label.
