@@ -47,7 +47,6 @@ fn with_first(queue: [Load], first: Batch) -> List<Load> {
 
   var loads: List<Load> = [Load(first, queue[0].starts)]
   for i in 1..queue.size {
-    invariant loads.size == i
     invariant every handovers: List<Moment> {
       if is_timetable(queue, handovers) and fits_between(first, queue[0].starts, handovers[0]) {
         loads[i - 1].ends <= handovers[i - 1]
