@@ -11,6 +11,11 @@ spec fn is_back_to_back(loads: [Load]) -> Bool {
   }
 }
 
+// No load starts until the one before it has ended. There may be gaps.
+pub spec fn is_in_turn(loads: [Load]) -> Bool {
+  every i in 1..loads.size { loads[i - 1].ends <= loads[i].starts }
+}
+
 // Whether a batch that's given the annealer at `from` keeps its promises, and is out by `until`.
 spec fn fits_between(batch: Batch, from: Moment, until: Moment) -> Bool {
   ends = max(batch.planned, from) + batch.hours() * 1h
@@ -131,12 +136,14 @@ pub fn withdraw(queue: [Load], id: Str, person: Person) -> List<Load> {
   }
 
   // The manager always can, and so can the owner.
-  claim if is_back_to_back(queue)
+  claim if is_in_turn(queue)
       and queue[0].batch.pieces.any(piece => piece.id == id)
       and (person.is_manager
         or queue[0].batch.pieces.all(it => it.id != id or it.owner == person.id)) {
     succeeds
   }
+
+  claim if is_in_turn(queue) { never fails Late(_) }
 
   batch = queue[0].batch
   if not batch.pieces.any(piece => piece.id == id) { fail NoSuchPiece {} }
@@ -144,8 +151,20 @@ pub fn withdraw(queue: [Load], id: Str, person: Person) -> List<Load> {
 
   // The times that the loads have now still keep every promise.
   spec handovers = queue.map(load => load.ends)
-  prove if is_back_to_back(queue) { is_timetable(queue, handovers) }
+  prove if is_in_turn(queue) { is_timetable(queue, handovers) }
   with_first(queue, batch.without_piece(id))
+}
+
+// Whether the table covers every piece, and each would get its hours and be out by its promise if
+// each load were given the annealer until its own handover.
+spec fn suits_table(queue: [Load], cooling: CoolingTable, handovers: [Moment]) -> Bool {
+  handovers.size == queue.size and every i, load in queue {
+    starts = if i == 0 { load.starts } else { max(load.batch.planned, handovers[i - 1]) }
+    starts <= handovers[i] and every piece in load.batch.pieces {
+      cooling.hours_for(piece.thickness_mm) is some(hours)
+        and starts + hours * 1h <= handovers[i] <= piece.promised
+    }
+  }
 }
 
 // Returns the queue as it runs under a new table. Fails with TooThick or Late.
@@ -158,8 +177,18 @@ pub fn with_table(queue: [Load], cooling: CoolingTable) -> List<Load> {
       and every i, load in result { load.batch.follows(cooling, queue[i].batch) }
   }
 
+  // **No needless refusal.** The table is taken if any timetable at all would keep the promises.
+  claim every handovers: List<Moment> {
+    if suits_table(queue, cooling, handovers) { succeeds }
+  }
+
   var loads = List<Load>()
-  for load in queue {
+  for i, load in queue {
+    invariant loads.size == i
+    invariant every handovers: List<Moment> {
+      if i > 0 and suits_table(queue, cooling, handovers) { loads[i - 1].ends <= handovers[i - 1] }
+    }
+
     batch = load.batch.with_table(cooling) else fail TooThick {}
     loads.push(Load(batch, loads.last()?.ends else load.starts))
   }

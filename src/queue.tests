@@ -65,3 +65,9 @@ test "withdrawing the thickest piece brings later loads forward, as far as their
   after = withdraw(queue, "b", Person { id: "ann", is_manager: false })
   expect after.map(load => load.starts) == [hour(10), hour(14), hour(25)]
 }
+
+test "a piece can be withdrawn from a queue that has a gap in it" {
+  held_up = Load(batch(12, [piece("b", 4, 34)]), hour(30))
+  queue = queue_of([batch(10, [piece("a", 4, 14)])]) + [held_up]
+  expect withdraw(queue, "a", Person { id: "ann", is_manager: false })[1].starts == hour(12)
+}
