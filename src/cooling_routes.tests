@@ -52,6 +52,8 @@ test "a table that would break a promise or leave out a booked piece changes not
 
     slower = supply_table([(12, 9)])
     expect slower.text_at("error") == "breaks_promise" and slower.text_at("load") == tight
+    expect slower.text_at("promised_pickup") == "{at(18)}"
+    expect slower.text_at("would_be_ready") == "{at(19)}"
     expect supply_table([(11, 1)]).text_at("error") == "too_thick"
     expect manager().get("/loads").body == board and manager().get("/cooling-table").body == rows
   })

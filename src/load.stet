@@ -98,8 +98,19 @@ pub Batch is store.Row
 // `promised` is the earliest of the promises that would be broken.
 pub data Late { annealer: Text, planned: Moment, promised: Moment, ready: Moment }
 
+// Whether it names this batch, that end, and the earliest promise in the batch, which is before it.
+pub spec fn Late.describes(self, batch: Batch, ends: Moment) -> Bool {
+  (@annealer, @planned, @ready) == (batch.annealer, batch.planned, ends)
+    and @promised < ends
+    and (any piece in batch.pieces { piece.promised == @promised })
+    and every piece in batch.pieces { @promised <= piece.promised }
+}
+
 // Runs the batch at its planned time, or when the annealer is free if that's later.
 pub fn Load.new(take batch: Batch, free_at: Moment) -> Load {
+  spec would_end = max((old batch).planned, free_at) + (old batch).hours() * 1h
+  claim if fails Late(late) { late.describes(old batch, would_end) }
+
   starts = max(batch.planned, free_at)
   ends = starts + batch.hours() * 1h
   if batch.pieces.min_by(piece => piece.promised) is some(first) and first.promised < ends {

@@ -36,6 +36,15 @@ spec fn only_moves_the_rest(before: [Load], after: [Load]) -> Bool {
     and every i in 1..before.size { after[i].batch == before[i].batch }
 }
 
+// When the load at `index` would end, if the first one ran for that many hours.
+spec fn end_after_delay(queue: [Load], first_hours: Int, index: Int) -> Moment {
+  require 0 <= index < queue.size
+
+  if index == 0 { return queue[0].starts + first_hours * 1h }
+  batch = queue[index].batch
+  max(batch.planned, end_after_delay(queue, first_hours, index - 1)) + batch.hours() * 1h
+}
+
 // Returns the queue as it runs with `first` in its first load. Fails with the first load that would
 // end after one of its promises.
 fn with_first(queue: [Load], first: Batch) -> List<Load> {
@@ -50,8 +59,15 @@ fn with_first(queue: [Load], first: Batch) -> List<Load> {
     }
   }
 
+  claim if fails Late(late) {
+    late.describes(first, end_after_delay(queue, first.hours(), 0)) or any i in 1..queue.size {
+      late.describes(queue[i].batch, end_after_delay(queue, first.hours(), i))
+    }
+  }
+
   var loads: List<Load> = [Load(first, queue[0].starts)]
   for i in 1..queue.size {
+    invariant loads.size == i and loads[i - 1].ends == end_after_delay(queue, first.hours(), i - 1)
     invariant every handovers: List<Moment> {
       if is_timetable(queue, handovers) and fits_between(first, queue[0].starts, handovers[0]) {
         loads[i - 1].ends <= handovers[i - 1]
@@ -107,12 +123,27 @@ pub fn book(queue: [Load], booking: Booking, cooling: CoolingTable, slack: Durat
     }
   }
 
+  // **A refusal tells the truth.** It names a load, the earliest promise in it, and when that load
+  // would end if the piece were taken.
+  claim if fails Late(late) {
+    cooling.hours_for(booking.thickness_mm) is some(needed) and any i in 0..queue.size {
+      late.describes(queue[i].batch, end_after_delay(queue, max(queue[0].batch.hours(), needed), i))
+    }
+  }
+
+  claim if fails NoRoom(room) {
+    room.free_cm2 == queue[0].batch.free_cm2() < booking.area_cm2
+  }
+
+  claim if fails TooThick(_) { cooling.hours_for(booking.thickness_mm) is none }
+
   first = queue[0]
   Booking { id, owner, label, thickness_mm, area_cm2 } = booking
   hours = cooling.hours_for(thickness_mm) else fail TooThick {}
   promised = first.starts + max(first.batch.hours(), hours) * 1h + slack
   piece = Piece { id, owner, label, thickness_mm, area_cm2, hours, promised }
   fuller = first.batch.with_piece(piece) else fail NoRoom { free_cm2: first.batch.free_cm2() }
+  prove fuller.hours() == max(first.batch.hours(), hours)
   with_first(queue, fuller)
 }
 
@@ -167,6 +198,20 @@ spec fn suits_table(queue: [Load], cooling: CoolingTable, handovers: [Moment]) -
   }
 }
 
+// The most hours that the table gives to any of the pieces.
+spec fn cycle_under(cooling: CoolingTable, batch: Batch) -> Int {
+  batch.pieces.map(piece => Int(cooling.hours_for(piece.thickness_mm) else 0)).max() else 0
+}
+
+// When the load at `index` would end under the table.
+spec fn end_under(cooling: CoolingTable, queue: [Load], index: Int) -> Moment {
+  require 0 <= index < queue.size
+
+  batch = queue[index].batch
+  free_at = if index == 0 { queue[0].starts } else { end_under(cooling, queue, index - 1) }
+  max(batch.planned, free_at) + cycle_under(cooling, batch) * 1h
+}
+
 // Returns the queue as it runs under a new table. Fails with TooThick or Late.
 pub fn with_table(queue: [Load], cooling: CoolingTable) -> List<Load> {
   require not queue.is_empty()
@@ -182,14 +227,30 @@ pub fn with_table(queue: [Load], cooling: CoolingTable) -> List<Load> {
     if suits_table(queue, cooling, handovers) { succeeds }
   }
 
+  // **A refusal tells the truth.** It names a load, the earliest promise in it, and when that load
+  // would end under the table.
+  claim if fails Late(late) {
+    any i in 0..queue.size { late.describes(queue[i].batch, end_under(cooling, queue, i)) }
+  }
+
+  claim if fails TooThick(_) {
+    any load in queue {
+      any piece in load.batch.pieces { cooling.hours_for(piece.thickness_mm) is none }
+    }
+  }
+
   var loads = List<Load>()
   for i, load in queue {
     invariant loads.size == i
+    invariant i == 0 or loads[0].starts == queue[0].starts
+    invariant every j in 0..i { loads[j].batch.follows(cooling, queue[j].batch) }
+    invariant i == 0 or loads[i - 1].ends == end_under(cooling, queue, i - 1)
     invariant every handovers: List<Moment> {
       if i > 0 and suits_table(queue, cooling, handovers) { loads[i - 1].ends <= handovers[i - 1] }
     }
 
     batch = load.batch.with_table(cooling) else fail TooThick {}
+    prove batch.hours() == cycle_under(cooling, load.batch)
     loads.push(Load(batch, loads.last()?.ends else load.starts))
   }
 

@@ -14,9 +14,16 @@ data BrokenPromise is Json {
 }
 
 pub fn breaks_promise(state: State, late: Late) -> http.Response {
+  http.json(409, json.encode(explain(state, late)))
+}
+
+fn explain(state: State, late: Late) -> BrokenPromise {
+  claim (result.promised_pickup, result.would_be_ready) == (late.promised, late.ready)
+  claim state.loads.row(result.load) is some(named)
+    and (named.batch.annealer, named.batch.planned) == (late.annealer, late.planned)
+
   (load, _) = state.loads.find(it => it.place, (late.annealer, late.planned))
     else panic("the late load came from the store")
   message = "A pickup that's promised for {late.promised} wouldn't be ready until {late.ready}."
-  body = BrokenPromise { message, load, promised_pickup: late.promised, would_be_ready: late.ready }
-  http.json(409, json.encode(body))
+  BrokenPromise { message, load, promised_pickup: late.promised, would_be_ready: late.ready }
 }

@@ -32,11 +32,22 @@ pub data LoadIndexes {
 
 pub LoadIndexes is store.Indexes<Text, Load> {
   fn add_keys(edit self, _id: Text, load: Load) {
+    claim every key: (Text, Moment) {
+      @place.has(key) == ((old @place).has(key) or key == (load.batch.annealer, load.batch.planned))
+    }
+
+    claim every key: Moment { @ends.has(key) == ((old @ends).has(key) or key == load.ends) }
+
     @place.add_unique((load.batch.annealer, load.batch.planned))
     @ends.add(load.ends)
-    for owner in Set.of(load.batch.pieces.map(piece => piece.owner[..])) {
-      @owner.add((owner, load.batch.planned))
-    }
+    add_owners(edit @owner, load)
+  }
+}
+
+// With this loop in `add_keys` itself, proofs would know nothing about a walk of any index.
+fn add_owners(edit index: store.Index<(Text, Moment)>, load: Load) {
+  for owner in Set.of(load.batch.pieces.map(piece => piece.owner[..])) {
+    index.add((owner, load.batch.planned))
   }
 }
 
