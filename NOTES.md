@@ -40,7 +40,9 @@
 - A manager's pieces belong to their name in `MANAGER_TOKENS`.
 - Loads that are done are kept for good, and their pieces stay in `GET /pieces`.
 - Time is the machine's clock. If that's set back past a load's start, the load counts as waiting
-  again.
+  again. If it missed a slower table meanwhile, a change that would leave it short of cooling gets
+  409 until the manager sends the table again. If it missed a change of capacity, it takes no more
+  pieces.
 - The limits are 100 annealers, 500 loads that aren't done, 200 pieces in a load, starts up to 3,650
   days ahead, 1,000 mm, 10,000 hours of cooling, 720 hours of slack, 1,000,000 cm², and 100 bytes in
   a name or a label.

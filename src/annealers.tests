@@ -1,4 +1,4 @@
-import server/scenarios { anonymous, kill, start }
+import server/scenarios { anonymous, kill, move_clock, start }
 import ./studio { add_annealer, add_load, add_piece, at, manager, with_server, with_table }
 
 with scenarios
@@ -45,5 +45,19 @@ test "an annealer's capacity can change only while none of its loads is waiting"
     expect manager().put("/annealers/nowhere", smaller).status() == 404
     expect manager().put("/annealers/{idle}", smaller).status() == 200
     expect studio.schedule(idle, 10).int_at("free_cm2") == 500
+  })
+}
+
+test "a load can't be filled to an old capacity after the clock is set back" {
+  with_table(() => {
+    kiln = add_annealer()
+    load = add_load(kiln, 10)
+    vase = add_piece(manager(), load, 6)
+    move_clock(11h)
+    expect manager().put("/annealers/{kiln}", `{"name":"Blue","capacity_cm2":500}`).status() == 200
+
+    move_clock(-2h)
+    expect add_piece(manager(), load, 6, area_cm2: 900).status() == 409
+    expect manager().delete(studio.path_of(vase)).status() == 204
   })
 }

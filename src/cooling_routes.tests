@@ -68,3 +68,18 @@ test "a load may take longer under a new table if the one before it is quicker" 
     expect manager().get("/loads").text_at("loads.1.ends") == "{at(54)}"
   })
 }
+
+test "after the clock is set back, a load that missed a slower table is refused until it's sent again" {
+  with_table(() => {
+    load = add_load(add_annealer(), 10)
+    expect add_piece(manager(), load, 12).status() == 201
+    move_clock(11h)
+    expect supply_table([(6, 4), (12, 9)]).status() == 200
+
+    move_clock(-2h)
+    refused = add_piece(manager(), load, 6)
+    expect refused.status() == 409 and refused.text_at("error") == "conflict"
+    expect supply_table([(6, 4), (12, 9)]).status() == 200
+    expect add_piece(manager(), load, 6).text_at("expected_ready") == "{at(19)}"
+  })
+}

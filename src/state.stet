@@ -100,6 +100,13 @@ pub fn State.save_queue(edit self, queue: [Load]) {
   }
 }
 
+// A load that has started misses any new table or capacity. If the clock is then set back, it's
+// waiting again, and an honest request can break a rule. These are what the caller is told.
+const missed_table: Literal =
+  "a load is behind the cooling table, so the manager must send it again"
+
+const missed_resize: Literal = "the annealer's capacity has changed since this load was scheduled"
+
 pub State is saved_state.Stored {
   // A token may be revoked while a request that used it is still running.
   fn check_caller(self, user: saved_state.AppUser, _now: Moment) {
@@ -132,12 +139,22 @@ pub State is saved_state.Stored {
       now is not some(load) or has_full_cycle(load, cooling)
     })
       and (cooling.rows == before.cooling.rows
-        or loads
-          .all_by(it => it.ends)
-          .after(tx.now)
-          .values()
-          .all(load => { load.starts <= tx.now or has_full_cycle(load, cooling) }))
-    tx.guard_rule("a load gets the cycle that its thickest piece needs", full_cycles)
+        or after.waiting_loads(tx.now).all(load => has_full_cycle(load, cooling)))
+    tx.guard_rule("a load gets the cycle that its thickest piece needs", full_cycles, missed_table)
+
+    right_capacity = loads.all_changes(before.loads, (_, was, now) => {
+      now is not some(load) or after.has_capacity_of(load) or is_no_fuller(was, load)
+    })
+
+    tx.guard_rule("a load is filled to its annealer's capacity", right_capacity, missed_resize)
+
+    resized_when_idle = annealers.all_changes(before.annealers, (id, was, now) => {
+      was?.capacity_cm2 == now?.capacity_cm2
+        or after.waiting_loads(tx.now)
+          .all(load => load.batch.annealer != id or after.has_capacity_of(load))
+    })
+
+    tx.guard_rule("a capacity doesn't change under a waiting load", resized_when_idle)
 
     same_promises = loads.all_changes(before.loads, (_, was, now) => keeps_promises(was, now))
     tx.guard_rule("a promise never changes", same_promises)
@@ -148,6 +165,23 @@ pub State is saved_state.Stored {
 
     tx.guard_rule("a member adds and withdraws only their own pieces", only_own_pieces)
   }
+}
+
+fn State.waiting_loads(self, now: Moment) -> List<Load> {
+  var loads = @loads.all_by(it => it.ends).after(now).values()
+  loads.retain(load => now < load.starts)
+  loads
+}
+
+fn State.has_capacity_of(self, load: Load) -> Bool {
+  @annealers.get(load.batch.annealer)?.capacity_cm2 == load.batch.capacity_cm2
+}
+
+fn is_no_fuller(before: Load?, after: Load) -> Bool {
+  before is some(was)
+    and (was.batch.annealer, was.batch.capacity_cm2)
+      == (after.batch.annealer, after.batch.capacity_cm2)
+    and was.batch.free_cm2() <= after.batch.free_cm2()
 }
 
 fn is_same_slot(before: Load?, after: Load?) -> Bool {

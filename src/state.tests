@@ -3,7 +3,7 @@
 import ./cooling { Hours, Row }
 import ./glass { batch, hour, piece }
 
-// Returns the name of the rule that refuses this edit, or none if it's allowed.
+// Returns the name or message of the rule that refuses this edit, or none if it's allowed.
 fn broken_rule(before: State, user: Str, make_edit: fn(edit State)) -> Text? {
   role = if user == "manager" { manager_role } else { member_role }
   var after = copy before, tx = saved_state.fake_tx(user, Moment.epoch(), role)
@@ -34,6 +34,7 @@ fn load_at(planned: Int, pieces: [Piece]) -> Load { Load(batch(planned, pieces),
 // Ann has a piece in load "a", which runs for four hours from `planned`.
 fn with_load(planned: Int) -> State {
   var state = State { cooling: taking(4) }
+  state.annealers.put("kiln", kiln)
   state.loads.put("a", load_at(planned, [piece("vase", 4, 99)]))
   state
 }
@@ -80,8 +81,27 @@ test "a member adds and withdraws only their own pieces" {
 }
 
 test "a load gets the cycle that its thickest piece needs" {
-  rule = "a load gets the cycle that its thickest piece needs"
+  rule = "{missed_table}"
   expect refill("ann", [piece("vase", 3, 99)]) == rule
   expect broken_rule(with_load(10), "manager", state => { state.cooling = taking(5) }) == rule
   expect broken_rule(with_load(-1), "manager", state => { state.cooling = taking(5) }) is none
+}
+
+test "a load is filled to its annealer's capacity" {
+  (annealer, capacity_cm2) = each(("kiln", 999), ("kiln", 1_001), ("nowhere", 1_000))
+  other = Load(load.Batch(annealer, capacity_cm2, hour(10)), hour(0))
+  for id in ["a", "b"] {
+    var state = with_load(20)
+    state.loads.put("a", load_at(20, []))
+    expect broken_rule(state, "manager", it => it.loads.put(id, other)) == "{missed_resize}"
+  }
+}
+
+test "a capacity doesn't change under a waiting load" {
+  rule = "a capacity doesn't change under a waiting load"
+  resized = Annealer { ..kiln, capacity_cm2: each(999, 1_001) }
+  expect broken_rule(with_load(1), "manager", it => it.annealers.put("kiln", resized)) == rule
+  expect broken_rule(with_load(1), "manager", it => it.annealers.remove("kiln")) == rule
+  expect broken_rule(with_load(0), "manager", it => it.annealers.put("kiln", resized)) is none
+  expect broken_rule(with_load(1), "manager", it => it.annealers.put("other", resized)) is none
 }
