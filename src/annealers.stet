@@ -51,7 +51,7 @@ fn create(manager: Manager, request: Request, new: NewAnnealer) -> Response {
 fn correct(manager: Manager, request: Request, id: Str, new: NewAnnealer) -> Response {
   database.write(request, manager, (state, tx) => {
     is_resized = error.found(state.annealers.get(id)).capacity_cm2 != new.capacity_cm2
-    if is_resized and state.next_loads(tx.now).any(load => load.batch.annealer == id) {
+    if is_resized and state.next_load(id, tx.now) is not none {
       fail error.conflict("the capacity can't change while loads are waiting", code: "has_loads")
     }
 

@@ -73,12 +73,13 @@ fn create(manager: Manager, request: Request, new: NewLoad) -> Response {
       fail error.conflict("the annealer already has a load planned for then", code: "time_taken")
     }
 
-    if state.loads.all_by(it => it.ends).after(tx.now).count() >= max_unfinished_loads {
+    slots = state.slots(tx.now)
+    if slots.size >= max_unfinished_loads {
       fail error.conflict("the board holds at most {max_unfinished_loads} loads", code: "too_many")
     }
 
-    earlier = state.loads.all_by(it => it.place).under(new.annealer).before(place).reversed()
-    free_at = earlier.limit(1).values().first()?.ends else tx.now
+    earlier = slots.filter(it => it.annealer == new.annealer and it.planned < new.planned_start)
+    free_at = earlier.max_by(it => it.ends)?.ends else tx.now
     load = Load(Batch(new.annealer, annealer.capacity_cm2, new.planned_start), free_at) catch _ {
       panic("an empty load has no promise to break")
     }

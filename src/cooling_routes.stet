@@ -25,21 +25,15 @@ fn supply(manager: Manager, request: Request, sent: Rows) -> Response {
     else fail error.bad_request("each row must be thicker than the last, and take at least as long")
 
   database.write(request, manager, (state, tx) => {
-    // Loads that have started keep their cycles. If any of the others can't take the new table,
-    // the refusal undoes the whole change.
-    for first in state.next_loads(tx.now) {
-      updated = queue.with_table(state.queue_from(first), cooling) catch e {
-        match e {
-          Late(late) => return refusals.breaks_promise(state, late)
-          TooThick(_) =>
-            fail error.conflict("the table doesn't cover a piece that's booked", code: "too_thick")
-        }
+    // If a waiting load can't take the new table, the refusal undoes the whole change.
+    state.apply_table(cooling, tx.now) catch e {
+      match e {
+        Late(late) => return refusals.breaks_promise(state, late)
+        TooThick(_) =>
+          fail error.conflict("the table doesn't cover a piece that's booked", code: "too_thick")
       }
-
-      state.save_queue(updated)
     }
 
-    state.cooling = cooling
     http.json_of(200, sent)
   })
 }

@@ -81,11 +81,9 @@ fn book(caller: SignedIn<Text>, request: Request, id: Str, new: NewPiece) -> Res
       fail error.conflict("a load holds at most {max_pieces_in_load} pieces", code: "too_many")
     }
 
-    annealer = state.annealers.get(load.batch.annealer) else panic("annealers are never removed")
     NewPiece { label, thickness_mm, area_cm2 } = new
     booking = Booking { id: tx.new_id(), owner: tx.user_id, label, thickness_mm, area_cm2 }
-    slack = annealer.slack_hours * 1h
-    booked = queue.book(state.queue_from(load), booking, state.cooling, slack) catch e {
+    booked = state.book(id, booking, tx.now) catch e {
       match e {
         Late(late) => return refusals.breaks_promise(state, late)
         NoRoom(room) =>
@@ -95,16 +93,15 @@ fn book(caller: SignedIn<Text>, request: Request, id: Str, new: NewPiece) -> Res
       }
     }
 
-    state.save_queue(booked)
-    piece = booked[0].batch.pieces.last() else panic("the piece was just added")
-    Created(view(id, booked[0], piece, tx.now)).respond()
+    piece = booked.batch.pieces.last() else panic("the piece was just added")
+    Created(view(id, booked, piece, tx.now)).respond()
   })
 }
 
 fn withdraw(caller: SignedIn<Text>, request: Request, id: Str, piece: Str) -> Response {
   database.write(request, caller, (state, tx) => {
-    load = state.waiting_load(id, tx.now)
-    lighter = queue.withdraw(state.queue_from(load), piece, access.writer(tx)) catch e {
+    _ = state.waiting_load(id, tx.now)
+    state.withdraw(id, piece, access.writer(tx), tx.now) catch e {
       match e {
         NoSuchPiece(_) => fail error.not_found()
         NotYours(_) => fail error.forbidden("only its owner or the manager can withdraw a piece")
@@ -112,7 +109,6 @@ fn withdraw(caller: SignedIn<Text>, request: Request, id: Str, piece: Str) -> Re
       }
     }
 
-    state.save_queue(lighter)
     http.empty(204)
   })
 }

@@ -1,9 +1,13 @@
 // The stored data, and the rules that every change to it has to pass.
+part schedule
+
 import error
 import server/saved_state { Tx }
 import server/store
+import ./access { Person }
 import ./cooling { CoolingTable }
-import ./load { Area, Load, Name, Piece }
+import ./load { Area, Batch, Load, Name, Piece }
+import ./queue { Booking }
 
 pub const member_role = 0
 pub const manager_role = 1
@@ -61,44 +65,6 @@ pub type State {
 pub State is store.Tables
 
 pub const database = saved_state.Database<State>.new()
-
-// Returns a load that's about to be changed. Fails with 404 or 409 if it's unknown or has started.
-pub fn State.waiting_load(self, id: Str, now: Moment) -> Load {
-  load = error.found(@loads.get(id))
-  if load.status(now) is not :waiting {
-    fail error.conflict("the load has already started", code: "already_started")
-  }
-
-  load
-}
-
-// Returns each annealer's first waiting load.
-pub fn State.next_loads(self, now: Moment) -> List<Load> {
-  @annealers.all().keys().filter_map(annealer => {
-    var next: Load? = none
-    for row in @loads.all_by(it => it.place).under(annealer).reversed() {
-      if row.value().status(now) is not :waiting { break }
-      next = row.value()
-    }
-
-    next
-  })
-}
-
-// Returns the load, and then the later ones in its annealer.
-pub fn State.queue_from(self, first: Load) -> List<Load> {
-  annealer = first.batch.annealer
-  @loads.all_by(it => it.place).under(annealer).from((annealer, first.batch.planned)).values()
-}
-
-// Saves those of a queue's loads that have changed.
-pub fn State.save_queue(edit self, queue: [Load]) {
-  for load in queue {
-    (id, saved) = @loads.find(it => it.place, (load.batch.annealer, load.batch.planned))
-      else panic("the queue came from the store")
-    if load != saved { @loads.put(id, load) }
-  }
-}
 
 // A load that has started misses any new table or capacity. If the clock is then set back, it's
 // waiting again, and an honest request can break a rule. These are what the caller is told.

@@ -1,0 +1,167 @@
+// Reads an annealer's queue from the store, changes it, and saves it again.
+part of state
+
+// Returns a load that's about to be changed. Fails with 404 or 409 if it's unknown or has started.
+pub fn State.waiting_load(self, id: Str, now: Moment) -> Load {
+  load = error.found(@loads.get(id))
+  if load.status(now) is not :waiting {
+    fail error.conflict("the load has already started", code: "already_started")
+  }
+
+  load
+}
+
+// A load's times, without the cost of copying its pieces.
+pub data Slot { id: Text, annealer: Text, planned: Moment, starts: Moment, ends: Moment }
+
+fn slot_of(id: Str, load: Load) -> Slot {
+  Slot {
+    id,
+    annealer: load.batch.annealer,
+    planned: load.batch.planned,
+    starts: load.starts,
+    ends: load.ends,
+  }
+}
+
+// Returns a slot for each load that isn't done.
+pub fn State.slots(self, now: Moment) -> List<Slot> {
+  claim every slot in result {
+    @loads.row(slot.id) is some(load) and slot == slot_of(slot.id, load)
+  }
+
+  claim every id: Text {
+    if @loads.row(id) is some(load) and now < load.ends {
+      any slot in result { slot.id == id }
+    }
+  }
+
+  @loads.all_by(it => it.ends).after(now).keys().map(id => {
+    @loads.read(id, load => slot_of(id, load)) else panic("the id came from the store")
+  })
+}
+
+// Returns the id of the annealer's first waiting load.
+pub fn State.next_load(self, annealer: Str, now: Moment) -> Text? {
+  claim if result is some(next) {
+    @loads.row(next) is some(load) and load.batch.annealer == annealer and now < load.starts
+  }
+
+  claim every id: Text {
+    if @loads.row(id) is some(load) and load.batch.annealer == annealer and now < load.starts {
+      result is some(next)
+        and @loads.row(next) is some(first)
+        and first.batch.planned <= load.batch.planned
+    }
+  }
+
+  waiting = @slots(now).filter(slot => slot.annealer == annealer and now < slot.starts)
+  waiting.min_by(slot => slot.planned)?.id
+}
+
+spec fn is_at_or_behind(load: Load, first: Load) -> Bool {
+  load.batch.annealer == first.batch.annealer and first.batch.planned <= load.batch.planned
+}
+
+// Whether these are saved loads of one annealer, in order, with their ids.
+spec fn State.has_queue(self, ids: [Text], loads: [Load]) -> Bool {
+  ids.size == loads.size > 0
+    and (every i in 0..ids.size {
+      @loads.row(ids[i]) == loads[i] and is_at_or_behind(loads[i], loads[0])
+    })
+    and every j in 0..ids.size, i in 0..j { loads[i].batch.planned < loads[j].batch.planned }
+}
+
+// Returns a waiting load, and then the later ones in its annealer, with their ids.
+fn State.queue_from(self, id: Str, now: Moment) -> (List<Text>, List<Load>) {
+  proved require @loads.row(id) is some(load) and now < load.starts
+  claim @has_queue(result.0, result.1) and result.0[0] == id
+  claim every other: Text {
+    if @loads.row(other) is some(load) and is_at_or_behind(load, result.1[0]) and now < load.ends {
+      result.0.has(other)
+    }
+  }
+
+  first = @loads.read(id, load => slot_of(id, load)) else panic("the load is waiting")
+  slots = in_order_from(first, @slots(now))
+  prove every other: Text {
+    if @loads.row(other) is some(load) and slot_of(other, load).is_from(first) and now < load.ends {
+      any slot in slots { slot.id == other }
+    }
+  }
+
+  ids = slots.map(slot => slot.id)
+  loads = slots.map(slot => @loads.get(slot.id) else panic("the id came from the store"))
+  prove every i in 0..slots.size {
+    @loads.row(ids[i]) == loads[i] and slots[i] == slot_of(ids[i], loads[i])
+  }
+
+  prove ids.size > 0 and ids[0] == id
+  (ids, loads)
+}
+
+// Returns the slots in `first`'s annealer that are planned no earlier, in the order that they run.
+fn in_order_from(first: Slot, slots: [Slot]) -> List<Slot> {
+  claim every slot in result { slots.has(slot) and slot.is_from(first) }
+  claim every slot in slots {
+    if slot.is_from(first) { result.has(slot) }
+  }
+
+  claim every j in 0..result.size, i in 0..j { result[i].planned < result[j].planned }
+
+  later = slots.filter(slot => slot.is_from(first)).sorted_by(slot => slot.planned)
+
+  // The index `place` ensures this, but doesn't tell a proof.
+  is_rising = every i in 1..later.size { later[i - 1].planned < later[i].planned }
+  if not is_rising {
+    panic("no two loads in an annealer have the same planned start")
+  }
+
+  later
+}
+
+fn Slot.is_from(self, first: Slot) -> Bool {
+  @annealer == first.annealer and first.planned <= @planned
+}
+
+// Saves those of a queue's loads that have changed.
+fn State.save_queue(edit self, ids: [Text], was: [Load], now: [Load]) {
+  proved require @has_queue(ids, was) and now.size == was.size
+  claim every i in 0..ids.size { @loads.row(ids[i]) == now[i] }
+  claim every id: Text { ids.has(id) or @loads.row(id) == (old @loads).row(id) }
+
+  for i, id in ids {
+    if now[i] != was[i] { @loads.put(id, now[i]) }
+  }
+}
+
+// Returns the load with the piece in it. Fails as `queue.book` does.
+pub fn State.book(edit self, id: Str, booking: Booking, now: Moment) -> Load {
+  proved require @loads.row(id) is some(load) and now < load.starts
+
+  (ids, loads) = @queue_from(id, now)
+  annealer = @annealers.get(loads[0].batch.annealer) else panic("annealers are never removed")
+  booked = queue.book(loads, booking, @cooling, annealer.slack_hours * 1h)
+  @save_queue(ids, loads, booked)
+  booked[0]
+}
+
+// Fails as `queue.withdraw` does.
+pub fn State.withdraw(edit self, id: Str, piece: Str, person: Person, now: Moment) {
+  proved require @loads.row(id) is some(load) and now < load.starts
+
+  (ids, loads) = @queue_from(id, now)
+  @save_queue(ids, loads, queue.withdraw(loads, piece, person))
+}
+
+// Loads that have started keep their cycles. Fails as `queue.with_table` does, perhaps after some
+// edits, so the caller has to give up the whole change.
+pub fn State.apply_table(edit self, cooling: CoolingTable, now: Moment) {
+  for annealer in @annealers.all().keys() { @apply_table_in(annealer, cooling, now) }
+  @cooling = cooling
+}
+
+fn State.apply_table_in(edit self, annealer: Str, cooling: CoolingTable, now: Moment) {
+  (ids, loads) = @queue_from(@next_load(annealer, now) else return, now)
+  @save_queue(ids, loads, queue.with_table(loads, cooling))
+}
