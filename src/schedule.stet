@@ -152,6 +152,7 @@ pub fn State.withdraw(edit self, id: Str, piece: Str, person: Person, now: Momen
 
   (ids, loads) = @queue_from(id, now)
   @save_queue(ids, loads, queue.withdraw(loads, piece, person))
+  @last_withdrawn = piece
 }
 
 // Loads that have started keep their cycles. Fails as `queue.with_table` does, perhaps after some

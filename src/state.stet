@@ -60,6 +60,9 @@ pub type State {
   pub members: store.Table<Text, Member, store.InMemory, MemberIndexes> = store.Table(),
   pub cooling: CoolingTable = CoolingTable(),
   pub loads: store.Table<Text, Load, store.InMemory, LoadIndexes> = store.Table(),
+
+  // The id of the piece that was withdrawn last. It tells the rules which piece is meant to go.
+  last_withdrawn: Text? = none,
 }
 
 pub State is store.Tables
@@ -82,7 +85,7 @@ pub State is saved_state.Stored {
 
   fn rules(before: State, after: State, edit tx: Tx) {
     // A new table won't compile until it's listed here.
-    State { annealers, members, cooling, loads } = after
+    State { annealers, members, cooling, loads, last_withdrawn } = after
 
     same_setup = annealers.all_changes(before.annealers, (_, _, _) => false)
       and members.all_changes(before.members, (_, _, _) => false)
@@ -130,6 +133,12 @@ pub State is saved_state.Stored {
     })
 
     tx.guard_rule("a member adds and withdraws only their own pieces", only_own_pieces)
+
+    none_lost = loads.all_changes(before.loads, (_, was, now) => {
+      keeps_pieces(pieces_in(was), pieces_in(now), last_withdrawn)
+    })
+
+    tx.guard_rule("a piece stays as it was booked until it's withdrawn", none_lost)
   }
 }
 
@@ -179,4 +188,27 @@ fn keeps_promises(before: Load?, after: Load?) -> Bool {
 fn pieces_of_others(load: Load?, member: Str) -> List<Piece> {
   some(found) = load else return []
   found.batch.pieces.filter(piece => piece.owner != member)
+}
+
+fn pieces_in(load: Load?) -> [Piece] {
+  if load is some(found) { found.batch.pieces } else { [] }
+}
+
+// Whether each piece is still there with nothing changed but its hours, or else the one that was
+// withdrawn has gone and the rest are untouched.
+fn keeps_pieces(before: [Piece], after: [Piece], withdrawn: Text?) -> Bool {
+  all_stay = before.size <= after.size
+    and every i, piece in before { is_same_booking(piece, after[i]) }
+  all_stay or (withdrawn is some(id) and after == before.filter(piece => piece.id != id))
+}
+
+fn is_same_booking(was: Piece, now: Piece) -> Bool {
+  // A new field won't compile until it's listed here.
+  Piece { id, owner, label, thickness_mm, area_cm2, hours: _, promised } = was
+  id == now.id
+    and owner == now.owner
+    and label == now.label
+    and thickness_mm == now.thickness_mm
+    and area_cm2 == now.area_cm2
+    and promised == now.promised
 }

@@ -47,10 +47,15 @@ test "only the manager schedules, moves or cancels a load" {
   expect broken_rule(with_load(10), "ann", state => state.loads.remove("a")) == rule
 }
 
+fn remove_with_vase(edit state: State) {
+  state.last_withdrawn = "vase"
+  state.loads.remove("a")
+}
+
 test "a load that has started never changes" {
   rule = "a load that has started never changes"
-  expect broken_rule(with_load(1), "manager", state => state.loads.remove("a")) is none
-  expect broken_rule(with_load(0), "manager", state => state.loads.remove("a")) == rule
+  expect broken_rule(with_load(1), "manager", remove_with_vase) is none
+  expect broken_rule(with_load(0), "manager", remove_with_vase) == rule
   expect broken_rule(State {}, "manager", state => state.loads.put("a", load_at(0, []))) == rule
 }
 
@@ -64,8 +69,11 @@ test "an annealer runs one load at a time" {
 }
 
 // Returns the rule that stops this user from replacing the pieces in Ann's load.
-fn refill(user: Str, pieces: [Piece]) -> Text? {
-  broken_rule(with_load(10), user, state => state.loads.put("a", load_at(10, pieces)))
+fn refill(user: Str, pieces: [Piece], withdrawn: Text? = none) -> Text? {
+  broken_rule(with_load(10), user, state => {
+    state.loads.put("a", load_at(10, pieces))
+    state.last_withdrawn = withdrawn
+  })
 }
 
 test "a promise never changes" {
@@ -77,7 +85,7 @@ test "a member adds and withdraws only their own pieces" {
   rule = "a member adds and withdraws only their own pieces"
   both = [piece("vase", 4, 99), piece("bowl", 4, 99)]
   expect refill("ann", both) is none and refill("bo", both) == rule
-  expect refill(each("ann", "manager"), []) is none and refill("bo", []) == rule
+  expect refill(each("ann", "manager"), [], "vase") is none and refill("bo", [], "vase") == rule
 }
 
 test "a load gets the cycle that its thickest piece needs" {
@@ -104,4 +112,32 @@ test "a capacity doesn't change under a waiting load" {
   expect broken_rule(with_load(1), "manager", it => it.annealers.remove("kiln")) == rule
   expect broken_rule(with_load(0), "manager", it => it.annealers.put("kiln", resized)) is none
   expect broken_rule(with_load(1), "manager", it => it.annealers.put("other", resized)) is none
+}
+
+const stays_booked = "a piece stays as it was booked until it's withdrawn"
+
+test "not even its owner or the manager can drop a piece without withdrawing it" {
+  (user, withdrawn) = (each("ann", "manager"), each(none, some("bowl")))
+  expect refill(user, [], withdrawn) == stays_booked
+  expect refill(user, [piece("bowl", 4, 99)], withdrawn) == stays_booked
+  expect broken_rule(with_load(10), "manager", state => state.loads.remove("a")) == stays_booked
+}
+
+test "a withdrawal takes no other piece with it" {
+  var both = with_load(10)
+  both.loads.put("a", load_at(10, [piece("vase", 4, 99), piece("bowl", 4, 99)]))
+  expect broken_rule(both, "manager", remove_with_vase) == stays_booked
+}
+
+test "only a booked piece's hours can change" {
+  vase = piece("vase", 4, 99)
+  expect refill("manager", [Piece { ..vase, hours: 5 }]) is none
+  for changed in [
+    Piece { ..vase, owner: "bo" },
+    Piece { ..vase, label: "bowl" },
+    Piece { ..vase, thickness_mm: 3 },
+    Piece { ..vase, area_cm2: 99 },
+  ] {
+    expect refill("manager", [changed], each(none, some("vase"))) == stays_booked
+  }
 }
