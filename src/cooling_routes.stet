@@ -25,7 +25,6 @@ fn supply(manager: Manager, request: Request, sent: Rows) -> Response {
     else fail error.bad_request("each row must be thicker than the last, and take at least as long")
 
   database.write(request, manager, (state, tx) => {
-    // If a waiting load can't take the new table, the refusal undoes the whole change.
     state.apply_table(cooling, tx.now) catch e {
       match e {
         Late(late) => return refusals.breaks_promise(state, late)

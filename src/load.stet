@@ -72,14 +72,17 @@ pub fn Batch.with_table(self, cooling: CoolingTable) -> Batch? {
   Batch { ..self, pieces }
 }
 
+// Whether only their pieces may differ.
+pub spec fn Batch.has_place_of(self, other: Batch) -> Bool {
+  (@annealer, @capacity_cm2, @planned) == (other.annealer, other.capacity_cm2, other.planned)
+}
+
 // Whether this is `before`, with the table's hours and nothing else changed.
 pub spec fn Batch.follows(self, cooling: CoolingTable, before: Batch) -> Bool {
-  (@annealer, @capacity_cm2, @planned) == (before.annealer, before.capacity_cm2, before.planned)
-    and @pieces.size == before.pieces.size
-    and every i, piece in @pieces {
-      cooling.hours_for(piece.thickness_mm) == piece.hours
-        and piece == Piece { ..before.pieces[i], hours: piece.hours }
-    }
+  @has_place_of(before) and @pieces.size == before.pieces.size and every i, piece in @pieces {
+    cooling.hours_for(piece.thickness_mm) == piece.hours
+      and piece == Piece { ..before.pieces[i], hours: piece.hours }
+  }
 }
 
 pub type Load { pub readonly batch: Batch, pub readonly starts: Moment, pub readonly ends: Moment }

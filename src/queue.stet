@@ -29,9 +29,11 @@ spec fn is_timetable(queue: [Load], handovers: [Moment]) -> Bool {
     and every i in 1..queue.size { fits_between(queue[i].batch, handovers[i - 1], handovers[i]) }
 }
 
-// The first load keeps its start, and those behind it keep their pieces and their promises.
+// The first load keeps its place and its start, and those behind it keep their pieces and their
+// promises.
 spec fn only_moves_the_rest(before: [Load], after: [Load]) -> Bool {
   after.size == before.size
+    and after[0].batch.has_place_of(before[0].batch)
     and after[0].starts == before[0].starts
     and every i in 1..before.size { after[i].batch == before[i].batch }
 }
@@ -49,6 +51,7 @@ spec fn end_after_delay(queue: [Load], first_hours: Int, index: Int) -> Moment {
 // end after one of its promises.
 fn with_first(queue: [Load], first: Batch) -> List<Load> {
   require not queue.is_empty() and first.planned == queue[0].batch.planned
+  proved require first.has_place_of(queue[0].batch)
   claim if succeeds {
     only_moves_the_rest(queue, result) and result[0].batch == first and is_back_to_back(result)
   }

@@ -124,9 +124,21 @@ fn Slot.is_from(self, first: Slot) -> Bool {
   @annealer == first.annealer and first.planned <= @planned
 }
 
+spec fn State.differs_only_in_loads(self, before: State) -> Bool {
+  identical(self, State { ..before, loads: @loads }) and @loads.has_same_origin(before.loads)
+}
+
+// Whether every load but that one is still there with the same pieces, and none has been added.
+spec fn State.only_moves_others(self, before: State, id: Text) -> Bool {
+  every other: Text {
+    other == id or @loads.row(other)?.batch == before.loads.row(other)?.batch
+  }
+}
+
 // Saves those of a queue's loads that have changed.
 fn State.save_queue(edit self, ids: [Text], was: [Load], now: [Load]) {
   proved require @has_queue(ids, was) and now.size == was.size
+  claim @differs_only_in_loads(old self)
   claim every i in 0..ids.size { @loads.row(ids[i]) == now[i] }
   claim every id: Text { ids.has(id) or @loads.row(id) == (old @loads).row(id) }
 
@@ -138,6 +150,16 @@ fn State.save_queue(edit self, ids: [Text], was: [Load], now: [Load]) {
 // Returns the load with the piece in it. Fails as `queue.book` does.
 pub fn State.book(edit self, id: Str, booking: Booking, now: Moment) -> Load {
   proved require @loads.row(id) is some(load) and now < load.starts
+  claim if fails { identical(self, old self) }
+  claim @differs_only_in_loads(old self) and @only_moves_others(old self, id)
+  claim if succeeds {
+    @loads.row(id) == result
+      and (old @loads).row(id) is some(was)
+      and result.batch.has_place_of(was.batch)
+      and result.batch.pieces.last() is some(added)
+      and result.batch.pieces == was.batch.pieces + [added]
+      and (added.id, added.owner) == (booking.id, booking.owner)
+  }
 
   (ids, loads) = @queue_from(id, now)
   annealer = @annealers.get(loads[0].batch.annealer) else panic("annealers are never removed")
@@ -149,20 +171,66 @@ pub fn State.book(edit self, id: Str, booking: Booking, now: Moment) -> Load {
 // Fails as `queue.withdraw` does.
 pub fn State.withdraw(edit self, id: Str, piece: Str, person: Person, now: Moment) {
   proved require @loads.row(id) is some(load) and now < load.starts
+  claim if fails { identical(self, old self) }
+  claim if succeeds {
+    @differs_only_in_loads(State { ..old self, last_withdrawn: piece })
+      and @only_moves_others(old self, id)
+      and (old @loads).row(id) is some(was)
+      and @loads.row(id) is some(lighter)
+      and lighter.batch.has_place_of(was.batch)
+      and lighter.batch.pieces == was.batch.pieces.filter(it => it.id != piece)
+  }
+
+  claim person.is_manager
+    or pieces_of_others(@loads.row(id), person.id)
+      == pieces_of_others((old @loads).row(id), person.id)
 
   (ids, loads) = @queue_from(id, now)
   @save_queue(ids, loads, queue.withdraw(loads, piece, person))
   @last_withdrawn = piece
+  proof spares_others(loads[0].batch.pieces, piece, person.id)
 }
 
-// Loads that have started keep their cycles. Fails as `queue.with_table` does, perhaps after some
-// edits, so the caller has to give up the whole change.
+proof fn spares_others(pieces: [Piece], id: Str, member: Str) {
+  claim if every piece in pieces { piece.id != id or piece.owner == member } {
+    pieces.filter(it => it.id != id).filter(it => it.owner != member)
+      == pieces.filter(it => it.owner != member)
+  }
+}
+
+// Whether the load is as it was, or else has the table's hours and no other change to its pieces.
+spec fn is_same_or_follows(cooling: CoolingTable, before: Load?, after: Load?) -> Bool {
+  before == after
+    or (before is some(was) and after is some(now) and now.batch.follows(cooling, was.batch))
+}
+
+spec fn State.only_changes_hours(self, before: State, cooling: CoolingTable) -> Bool {
+  every id: Text {
+    is_same_or_follows(cooling, before.loads.row(id), @loads.row(id))
+  }
+}
+
+// Loads that have started keep their cycles. Fails as `queue.with_table` does.
 pub fn State.apply_table(edit self, cooling: CoolingTable, now: Moment) {
-  for annealer in @annealers.all().keys() { @apply_table_in(annealer, cooling, now) }
-  @cooling = cooling
+  claim if fails { identical(self, old self) }
+  claim if succeeds {
+    @differs_only_in_loads(State { ..old self, cooling }) and @only_changes_hours(old self, cooling)
+  }
+
+  var updated = copy self
+  for annealer in @annealers.all().keys() {
+    invariant updated.differs_only_in_loads(self) and updated.only_changes_hours(self, cooling)
+
+    updated.apply_table_in(annealer, cooling, now)
+  }
+
+  updated.cooling = cooling
+  self = updated
 }
 
 fn State.apply_table_in(edit self, annealer: Str, cooling: CoolingTable, now: Moment) {
+  claim @differs_only_in_loads(old self) and @only_changes_hours(old self, cooling)
+
   (ids, loads) = @queue_from(@next_load(annealer, now) else return, now)
   @save_queue(ids, loads, queue.with_table(loads, cooling))
 }

@@ -91,7 +91,9 @@ pub State is saved_state.Stored {
       and members.all_changes(before.members, (_, _, _) => false)
       and cooling.rows == before.cooling.rows
       and loads.all_changes(before.loads, (_, was, now) => is_same_slot(was, now))
-    tx.guard_rule("only the manager sets up the studio", tx.role >= manager_role or same_setup)
+    kept_setup =
+      tx.keeps_rule("only the manager sets up the studio", tx.role >= manager_role or same_setup)
+    proved require kept_setup
 
     only_waiting = loads.all_old_rows(before.loads, load => tx.now < load.starts)
       and loads.all_new_values(before.loads, load => load.starts, starts => tx.now < starts)
@@ -118,12 +120,15 @@ pub State is saved_state.Stored {
     tx.guard_rule("a load is filled to its annealer's capacity", right_capacity, missed_resize)
 
     resized_when_idle = annealers.all_changes(before.annealers, (id, was, now) => {
-      was?.capacity_cm2 == now?.capacity_cm2
+      was is none
+        or was?.capacity_cm2 == now?.capacity_cm2
         or after.waiting_loads(tx.now)
           .all(load => load.batch.annealer != id or after.has_capacity_of(load))
     })
 
-    tx.guard_rule("a capacity doesn't change under a waiting load", resized_when_idle)
+    kept_capacity =
+      tx.keeps_rule("a capacity doesn't change under a waiting load", resized_when_idle)
+    proved require kept_capacity
 
     same_promises = loads.all_changes(before.loads, (_, was, now) => keeps_promises(was, now))
     tx.guard_rule("a promise never changes", same_promises)
@@ -132,13 +137,16 @@ pub State is saved_state.Stored {
       pieces_of_others(was, tx.user_id) == pieces_of_others(now, tx.user_id)
     })
 
-    tx.guard_rule("a member adds and withdraws only their own pieces", only_own_pieces)
+    kept_own_pieces =
+      tx.keeps_rule("a member adds and withdraws only their own pieces", only_own_pieces)
+    proved require kept_own_pieces
 
     none_lost = loads.all_changes(before.loads, (_, was, now) => {
       keeps_pieces(pieces_in(was), pieces_in(now), last_withdrawn)
     })
 
-    tx.guard_rule("a piece stays as it was booked until it's withdrawn", none_lost)
+    kept_pieces = tx.keeps_rule("a piece stays as it was booked until it's withdrawn", none_lost)
+    proved require kept_pieces
   }
 }
 
