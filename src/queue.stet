@@ -5,7 +5,7 @@ import ./cooling { CoolingTable, Millimeters }
 import ./load { Area, Batch, Late, Load, Name, Piece }
 
 // Each load starts as soon as it may: at its planned time, or when the one before it ends.
-spec fn is_back_to_back(loads: [Load]) -> Bool {
+pub spec fn is_back_to_back(loads: [Load]) -> Bool {
   every i in 1..loads.size {
     loads[i].starts == max(loads[i].batch.planned, loads[i - 1].ends)
   }

@@ -76,10 +76,8 @@ spec fn State.has_queue(self, ids: [Text], loads: [Load]) -> Bool {
 fn State.queue_from(self, id: Str, now: Moment) -> (List<Text>, List<Load>) {
   proved require @loads.row(id) is some(load) and now < load.starts
   claim @has_queue(result.0, result.1) and result.0[0] == id
-  claim every other: Text {
-    if @loads.row(other) is some(load) and is_at_or_behind(load, result.1[0]) and now < load.ends {
-      result.0.has(other)
-    }
+  claim if @runs_in_turn() {
+    @has_whole_queue(result.0, result.1) and queue.is_in_turn(result.1)
   }
 
   first = @loads.read(id, load => slot_of(id, load)) else panic("the load is waiting")
@@ -97,6 +95,13 @@ fn State.queue_from(self, id: Str, now: Moment) -> (List<Text>, List<Load>) {
   }
 
   prove ids.size > 0 and ids[0] == id
+  prove @has_queue(ids, loads)
+  prove if @runs_in_turn() {
+    every other: Text {
+      if @loads.row(other) is some(load) and is_at_or_behind(load, loads[0]) { now < load.ends }
+    }
+  }
+
   (ids, loads)
 }
 
@@ -137,20 +142,28 @@ spec fn State.only_moves_others(self, before: State, id: Text) -> Bool {
 
 // Saves those of a queue's loads that have changed.
 fn State.save_queue(edit self, ids: [Text], was: [Load], now: [Load]) {
-  proved require @has_queue(ids, was) and now.size == was.size
-  claim @differs_only_in_loads(old self)
-  claim every i in 0..ids.size { @loads.row(ids[i]) == now[i] }
-  claim every id: Text { ids.has(id) or @loads.row(id) == (old @loads).row(id) }
+  proved require @has_queue(ids, was) and is_retimed(was, now)
+  proved require if @runs_in_turn() { @has_whole_queue(ids, was) }
+  claim @differs_only_in_loads(old self) and @has_saved(old self, ids, now)
+  claim if (old self).runs_in_turn() {
+    @runs_in_turn() and every time: Moment {
+      if time < was[0].starts { @only_changes_waiting(old self, time) }
+    }
+  }
 
   for i, id in ids {
     if now[i] != was[i] { @loads.put(id, now[i]) }
   }
+
+  prove @has_saved(old self, ids, now)
+  proof if (old self).runs_in_turn() { retiming_keeps_turns(old self, self, ids, was, now) }
 }
 
 // Returns the load with the piece in it. Fails as `queue.book` does.
 pub fn State.book(edit self, id: Str, booking: Booking, now: Moment) -> Load {
   proved require @loads.row(id) is some(load) and now < load.starts
   claim if fails { identical(self, old self) }
+  claim if (old self).runs_in_turn() { @runs_in_turn() and @only_changes_waiting(old self, now) }
   claim @differs_only_in_loads(old self) and @only_moves_others(old self, id)
   claim if succeeds {
     @loads.row(id) == result
@@ -172,6 +185,7 @@ pub fn State.book(edit self, id: Str, booking: Booking, now: Moment) -> Load {
 pub fn State.withdraw(edit self, id: Str, piece: Str, person: Person, now: Moment) {
   proved require @loads.row(id) is some(load) and now < load.starts
   claim if fails { identical(self, old self) }
+  claim if (old self).runs_in_turn() { @runs_in_turn() and @only_changes_waiting(old self, now) }
   claim if succeeds {
     @differs_only_in_loads(State { ..old self, last_withdrawn: piece })
       and @only_moves_others(old self, id)
@@ -184,6 +198,16 @@ pub fn State.withdraw(edit self, id: Str, piece: Str, person: Person, now: Momen
   claim person.is_manager
     or pieces_of_others(@loads.row(id), person.id)
       == pieces_of_others((old @loads).row(id), person.id)
+
+  // **Nothing stops the owner or the manager,** and no promise is ever in the way.
+  claim if (old self).runs_in_turn() { never fails Late(_) }
+  claim if (old self).runs_in_turn()
+      and (old @loads).row(id) is some(was)
+      and was.batch.pieces.any(it => it.id == piece)
+      and (person.is_manager
+        or was.batch.pieces.all(it => it.id != piece or it.owner == person.id)) {
+    succeeds
+  }
 
   (ids, loads) = @queue_from(id, now)
   @save_queue(ids, loads, queue.withdraw(loads, piece, person))
@@ -213,6 +237,7 @@ spec fn State.only_changes_hours(self, before: State, cooling: CoolingTable) -> 
 // Loads that have started keep their cycles. Fails as `queue.with_table` does.
 pub fn State.apply_table(edit self, cooling: CoolingTable, now: Moment) {
   claim if fails { identical(self, old self) }
+  claim if (old self).runs_in_turn() { @runs_in_turn() and @only_changes_waiting(old self, now) }
   claim if succeeds {
     @differs_only_in_loads(State { ..old self, cooling }) and @only_changes_hours(old self, cooling)
   }
@@ -220,6 +245,10 @@ pub fn State.apply_table(edit self, cooling: CoolingTable, now: Moment) {
   var updated = copy self
   for annealer in @annealers.all().keys() {
     invariant updated.differs_only_in_loads(self) and updated.only_changes_hours(self, cooling)
+
+    invariant if @runs_in_turn() {
+      updated.runs_in_turn() and updated.only_changes_waiting(self, now)
+    }
 
     updated.apply_table_in(annealer, cooling, now)
   }
@@ -230,6 +259,7 @@ pub fn State.apply_table(edit self, cooling: CoolingTable, now: Moment) {
 
 fn State.apply_table_in(edit self, annealer: Str, cooling: CoolingTable, now: Moment) {
   claim @differs_only_in_loads(old self) and @only_changes_hours(old self, cooling)
+  claim if (old self).runs_in_turn() { @runs_in_turn() and @only_changes_waiting(old self, now) }
 
   (ids, loads) = @queue_from(@next_load(annealer, now) else return, now)
   @save_queue(ids, loads, queue.with_table(loads, cooling))

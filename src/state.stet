@@ -1,12 +1,12 @@
 // The stored data, and the rules that every change to it has to pass.
-part schedule
+part invariants, schedule
 
 import error
 import server/saved_state { Tx }
 import server/store
 import ./access { Person }
 import ./cooling { CoolingTable }
-import ./load { Area, Batch, Load, Name, Piece }
+import ./load { Area, Batch, Late, Load, Name, Piece }
 import ./queue { Booking }
 
 pub const member_role = 0
@@ -147,6 +147,12 @@ pub State is saved_state.Stored {
 
     kept_pieces = tx.keeps_rule("a piece stays as it was booked until it's withdrawn", none_lost)
     proved require kept_pieces
+
+    // These are about loads that the change didn't read, so they rest on invariants.stet.
+    if not tx.skips_proof {
+      proved require if before.runs_in_turn() { after.runs_in_turn() }
+      proved require if before.runs_in_turn() { only_waiting }
+    }
   }
 }
 

@@ -1,0 +1,77 @@
+// What's true of all the saved loads together. A new studio starts out so, and `State.rules` has
+// every change prove that it stays so. None of this runs.
+part of state
+
+// **One load at a time.** Of any two loads in an annealer, the one that's planned first ends before
+// the other starts.
+spec fn State.runs_in_turn(self) -> Bool {
+  every a: Text, b: Text {
+    if a != b
+        and @loads.row(a) is some(first)
+        and @loads.row(b) is some(second)
+        and is_at_or_behind(second, first) {
+      first.batch.planned < second.batch.planned and first.ends <= second.starts
+    }
+  }
+}
+
+pub proof fn new_studio_is_in_order() { claim State {}.runs_in_turn() }
+
+// Whether each load that's different was waiting, and still is.
+spec fn State.only_changes_waiting(self, before: State, now: Moment) -> Bool {
+  every id: Text {
+    @loads.row(id) == before.loads.row(id)
+      or (before.loads.row(id) is some(was)
+        and now < was.starts
+        and @loads.row(id) is some(load)
+        and now < load.starts)
+  }
+}
+
+// Whether the same loads start when they did, and then run back to back.
+spec fn is_retimed(was: [Load], now: [Load]) -> Bool {
+  now.size == was.size > 0
+    and now[0].starts == was[0].starts
+    and queue.is_back_to_back(now)
+    and every i in 0..was.size { now[i].batch.has_place_of(was[i].batch) }
+}
+
+// Whether no load in the annealer after the first of these is left out.
+spec fn State.has_whole_queue(self, ids: [Text], loads: [Load]) -> Bool {
+  @has_queue(ids, loads) and every id: Text {
+    if @loads.row(id) is some(load) and is_at_or_behind(load, loads[0]) { ids.has(id) }
+  }
+}
+
+// Whether this is `before` with those loads under those ids.
+spec fn State.has_saved(self, before: State, ids: [Text], loads: [Load]) -> Bool {
+  loads.size == ids.size
+    and (every i in 0..ids.size { @loads.row(ids[i]) == loads[i] })
+    and every id: Text { ids.has(id) or @loads.row(id) == before.loads.row(id) }
+}
+
+proof fn in_turn_pairwise(loads: [Load]) {
+  require queue.is_in_turn(loads)
+  claim every j in 0..loads.size, i in 0..j { loads[i].ends <= loads[j].starts }
+
+  prove every load in loads { load.starts <= load.ends }
+}
+
+proof fn retiming_keeps_turns(before: State, after: State, ids: [Text], was: [Load], now: [Load]) {
+  require before.runs_in_turn() and before.has_whole_queue(ids, was)
+  require is_retimed(was, now) and after.has_saved(before, ids, now)
+  claim after.runs_in_turn()
+  claim every i in 0..was.size {
+    was[0].starts <= was[i].starts and was[0].starts <= now[i].starts
+  }
+
+  in_turn_pairwise(now)
+  prove every i in 0..was.size { was[0].starts <= now[i].starts }
+  prove every id: Text {
+    if not ids.has(id)
+        and after.loads.row(id) is some(load)
+        and load.batch.annealer == was[0].batch.annealer {
+      load.batch.planned < was[0].batch.planned and load.ends <= was[0].starts
+    }
+  }
+}
