@@ -15,7 +15,40 @@ spec fn State.runs_in_turn(self) -> Bool {
   }
 }
 
-pub proof fn new_studio_is_in_order() { claim State {}.runs_in_turn() }
+// **Nothing cracks, and it all fits.** Each waiting load goes by the table in force, and has its
+// annealer's capacity. Load and Batch then claim that it runs for those hours and fits that shelf.
+spec fn State.is_up_to_date(self, now: Moment) -> Bool {
+  every id: Text {
+    if @loads.row(id) is some(load) and now < load.starts {
+      goes_by(@cooling, load)
+        and @annealers.row(load.batch.annealer)?.capacity_cm2 == load.batch.capacity_cm2
+    }
+  }
+}
+
+spec fn goes_by(cooling: CoolingTable, load: Load) -> Bool {
+  every piece in load.batch.pieces { cooling.hours_for(piece.thickness_mm) == piece.hours }
+}
+
+pub proof fn new_studio_is_in_order(now: Moment) {
+  claim State {}.runs_in_turn() and State {}.is_up_to_date(now)
+}
+
+// This doesn't hold of an earlier time, which is why the rules have something to say to a caller
+// after the clock is set back.
+pub proof fn stays_up_to_date(state: State, now: Moment, later: Moment) {
+  require now <= later and state.is_up_to_date(now)
+  claim state.is_up_to_date(later)
+}
+
+// Whether each of the annealer's waiting loads goes by the table.
+spec fn State.has_applied(self, cooling: CoolingTable, annealer: Text, now: Moment) -> Bool {
+  every id: Text {
+    if @loads.row(id) is some(load) and load.batch.annealer == annealer and now < load.starts {
+      goes_by(cooling, load)
+    }
+  }
+}
 
 // Whether each load that's different was waiting, and still is.
 spec fn State.only_changes_waiting(self, before: State, now: Moment) -> Bool {

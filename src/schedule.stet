@@ -172,6 +172,7 @@ pub fn State.book(edit self, id: Str, booking: Booking, now: Moment) -> Load {
       and result.batch.pieces.last() is some(added)
       and result.batch.pieces == was.batch.pieces + [added]
       and (added.id, added.owner) == (booking.id, booking.owner)
+      and @cooling.hours_for(added.thickness_mm) == added.hours
   }
 
   (ids, loads) = @queue_from(id, now)
@@ -242,8 +243,17 @@ pub fn State.apply_table(edit self, cooling: CoolingTable, now: Moment) {
     @differs_only_in_loads(State { ..old self, cooling }) and @only_changes_hours(old self, cooling)
   }
 
+  claim if succeeds and (old self).runs_in_turn() and (old self).is_up_to_date(now) {
+    @is_up_to_date(now)
+  }
+
   var updated = copy self
-  for annealer in @annealers.all().keys() {
+  annealers = @annealers.all().keys()
+  for done, annealer in annealers {
+    invariant if @runs_in_turn() {
+      every i in 0..done { updated.has_applied(cooling, annealers[i], now) }
+    }
+
     invariant updated.differs_only_in_loads(self) and updated.only_changes_hours(self, cooling)
 
     invariant if @runs_in_turn() {
@@ -259,6 +269,7 @@ pub fn State.apply_table(edit self, cooling: CoolingTable, now: Moment) {
 
 fn State.apply_table_in(edit self, annealer: Str, cooling: CoolingTable, now: Moment) {
   claim @differs_only_in_loads(old self) and @only_changes_hours(old self, cooling)
+  claim if succeeds and (old self).runs_in_turn() { @has_applied(cooling, annealer, now) }
   claim if (old self).runs_in_turn() { @runs_in_turn() and @only_changes_waiting(old self, now) }
 
   (ids, loads) = @queue_from(@next_load(annealer, now) else return, now)

@@ -152,6 +152,11 @@ pub State is saved_state.Stored {
     if not tx.skips_proof {
       proved require if before.runs_in_turn() { after.runs_in_turn() }
       proved require if before.runs_in_turn() { only_waiting }
+
+      spec was_in_order = before.runs_in_turn() and before.is_up_to_date(tx.now)
+      proved require if was_in_order { after.is_up_to_date(tx.now) }
+      proved require if was_in_order { full_cycles }
+      proved require if was_in_order { right_capacity }
     }
   }
 }
