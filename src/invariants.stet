@@ -15,6 +15,25 @@ spec fn State.runs_in_turn(self) -> Bool {
   }
 }
 
+// **No needless wait.** A load starts when it was planned to, or just as an earlier one ends. So a
+// booking that keeps its load's start gives up no time that could have saved a promise.
+spec fn State.has_no_gaps(self) -> Bool {
+  every id: Text {
+    if @loads.row(id) is some(load) { @starts_promptly(load) }
+  }
+}
+
+spec fn State.starts_promptly(self, load: Load) -> Bool {
+  load.starts == load.batch.planned or any id: Text { @holds_up(id, load) }
+}
+
+spec fn State.holds_up(self, id: Text, load: Load) -> Bool {
+  @loads.row(id) is some(earlier)
+    and earlier.batch.annealer == load.batch.annealer
+    and earlier.batch.planned < load.batch.planned
+    and earlier.ends == load.starts
+}
+
 // **Nothing cracks, and it all fits.** Each waiting load goes by the table in force, and has its
 // annealer's capacity. Load and Batch then claim that it runs for those hours and fits that shelf.
 spec fn State.is_up_to_date(self, now: Moment) -> Bool {
@@ -31,7 +50,7 @@ spec fn goes_by(cooling: CoolingTable, load: Load) -> Bool {
 }
 
 pub proof fn new_studio_is_in_order(now: Moment) {
-  claim State {}.runs_in_turn() and State {}.is_up_to_date(now)
+  claim State {}.runs_in_turn() and State {}.has_no_gaps() and State {}.is_up_to_date(now)
 }
 
 // This doesn't hold of an earlier time, which is why the rules have something to say to a caller
@@ -105,6 +124,33 @@ proof fn retiming_keeps_turns(before: State, after: State, ids: [Text], was: [Lo
         and after.loads.row(id) is some(load)
         and load.batch.annealer == was[0].batch.annealer {
       load.batch.planned < was[0].batch.planned and load.ends <= was[0].starts
+    }
+  }
+}
+
+proof fn retiming_leaves_no_gaps(
+  before: State,
+  after: State,
+  ids: [Text],
+  was: [Load],
+  now: [Load],
+) {
+  require before.has_no_gaps() and before.has_whole_queue(ids, was)
+  require is_retimed(was, now) and after.has_saved(before, ids, now)
+  claim after.has_no_gaps()
+
+  prove every i in 1..ids.size {
+    now[i].starts == now[i].batch.planned or after.holds_up(ids[i - 1], now[i])
+  }
+
+  prove every id: Text {
+    if before.holds_up(id, was[0]) { after.holds_up(id, now[0]) }
+  }
+
+  prove every i in 0..ids.size { after.starts_promptly(now[i]) }
+  prove every id: Text, other: Text {
+    if not ids.has(id) and before.loads.row(id) is some(load) and before.holds_up(other, load) {
+      after.holds_up(other, load)
     }
   }
 }

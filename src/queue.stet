@@ -24,7 +24,7 @@ spec fn fits_between(batch: Batch, from: Moment, until: Moment) -> Bool {
 
 // Whether every promise would be kept if each load were given the annealer from its own handover to
 // the next. The first load is left to the caller.
-spec fn is_timetable(queue: [Load], handovers: [Moment]) -> Bool {
+pub spec fn is_timetable(queue: [Load], handovers: [Moment]) -> Bool {
   handovers.size == queue.size
     and every i in 1..queue.size { fits_between(queue[i].batch, handovers[i - 1], handovers[i]) }
 }

@@ -145,6 +145,7 @@ fn State.save_queue(edit self, ids: [Text], was: [Load], now: [Load]) {
   proved require @has_queue(ids, was) and is_retimed(was, now)
   proved require if @runs_in_turn() { @has_whole_queue(ids, was) }
   claim @differs_only_in_loads(old self) and @has_saved(old self, ids, now)
+  claim if (old self).runs_in_turn() and (old self).has_no_gaps() { @has_no_gaps() }
   claim if (old self).runs_in_turn() {
     @runs_in_turn() and every time: Moment {
       if time < was[0].starts { @only_changes_waiting(old self, time) }
@@ -157,6 +158,9 @@ fn State.save_queue(edit self, ids: [Text], was: [Load], now: [Load]) {
 
   prove @has_saved(old self, ids, now)
   proof if (old self).runs_in_turn() { retiming_keeps_turns(old self, self, ids, was, now) }
+  proof if (old self).runs_in_turn() and (old self).has_no_gaps() {
+    retiming_leaves_no_gaps(old self, self, ids, was, now)
+  }
 }
 
 // Returns the load with the piece in it. Fails as `queue.book` does.
@@ -164,6 +168,7 @@ pub fn State.book(edit self, id: Str, booking: Booking, now: Moment) -> Load {
   proved require @loads.row(id) is some(load) and now < load.starts
   claim if fails { identical(self, old self) }
   claim if (old self).runs_in_turn() { @runs_in_turn() and @only_changes_waiting(old self, now) }
+  claim if (old self).runs_in_turn() and (old self).has_no_gaps() { @has_no_gaps() }
   claim @differs_only_in_loads(old self) and @only_moves_others(old self, id)
   claim if succeeds {
     @loads.row(id) == result
@@ -172,11 +177,25 @@ pub fn State.book(edit self, id: Str, booking: Booking, now: Moment) -> Load {
       and result.batch.pieces.last() is some(added)
       and result.batch.pieces == was.batch.pieces + [added]
       and (added.id, added.owner) == (booking.id, booking.owner)
+      and (added.thickness_mm, added.area_cm2) == (booking.thickness_mm, booking.area_cm2)
       and @cooling.hours_for(added.thickness_mm) == added.hours
+      and @annealers.row(was.batch.annealer) is some(its_annealer)
+      and added.promised == result.ends + its_annealer.slack_hours * 1h
+  }
+
+  // A piece that has room, and needs no longer than the load runs already, is always taken.
+  claim if (old self).runs_in_turn()
+      and (old @loads).row(id) is some(was)
+      and @cooling.hours_for(booking.thickness_mm) is some(needed)
+      and needed <= was.batch.hours()
+      and booking.area_cm2 <= was.batch.free_cm2() {
+    succeeds
   }
 
   (ids, loads) = @queue_from(id, now)
   annealer = @annealers.get(loads[0].batch.annealer) else panic("annealers are never removed")
+  spec handovers = loads.map(it => it.ends)
+  prove if @runs_in_turn() { queue.is_timetable(loads, handovers) }
   booked = queue.book(loads, booking, @cooling, annealer.slack_hours * 1h)
   @save_queue(ids, loads, booked)
   booked[0]
@@ -187,6 +206,7 @@ pub fn State.withdraw(edit self, id: Str, piece: Str, person: Person, now: Momen
   proved require @loads.row(id) is some(load) and now < load.starts
   claim if fails { identical(self, old self) }
   claim if (old self).runs_in_turn() { @runs_in_turn() and @only_changes_waiting(old self, now) }
+  claim if (old self).runs_in_turn() and (old self).has_no_gaps() { @has_no_gaps() }
   claim if succeeds {
     @differs_only_in_loads(State { ..old self, last_withdrawn: piece })
       and @only_moves_others(old self, id)
@@ -239,6 +259,7 @@ spec fn State.only_changes_hours(self, before: State, cooling: CoolingTable) -> 
 pub fn State.apply_table(edit self, cooling: CoolingTable, now: Moment) {
   claim if fails { identical(self, old self) }
   claim if (old self).runs_in_turn() { @runs_in_turn() and @only_changes_waiting(old self, now) }
+  claim if (old self).runs_in_turn() and (old self).has_no_gaps() { @has_no_gaps() }
   claim if succeeds {
     @differs_only_in_loads(State { ..old self, cooling }) and @only_changes_hours(old self, cooling)
   }
@@ -260,6 +281,8 @@ pub fn State.apply_table(edit self, cooling: CoolingTable, now: Moment) {
       updated.runs_in_turn() and updated.only_changes_waiting(self, now)
     }
 
+    invariant if @runs_in_turn() and @has_no_gaps() { updated.has_no_gaps() }
+
     updated.apply_table_in(annealer, cooling, now)
   }
 
@@ -271,6 +294,7 @@ fn State.apply_table_in(edit self, annealer: Str, cooling: CoolingTable, now: Mo
   claim @differs_only_in_loads(old self) and @only_changes_hours(old self, cooling)
   claim if succeeds and (old self).runs_in_turn() { @has_applied(cooling, annealer, now) }
   claim if (old self).runs_in_turn() { @runs_in_turn() and @only_changes_waiting(old self, now) }
+  claim if (old self).runs_in_turn() and (old self).has_no_gaps() { @has_no_gaps() }
 
   (ids, loads) = @queue_from(@next_load(annealer, now) else return, now)
   @save_queue(ids, loads, queue.with_table(loads, cooling))

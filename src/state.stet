@@ -152,6 +152,7 @@ pub State is saved_state.Stored {
     if not tx.skips_proof {
       proved require if before.runs_in_turn() { after.runs_in_turn() }
       proved require if before.runs_in_turn() { only_waiting }
+      proved require if before.runs_in_turn() and before.has_no_gaps() { after.has_no_gaps() }
 
       spec was_in_order = before.runs_in_turn() and before.is_up_to_date(tx.now)
       proved require if was_in_order { after.is_up_to_date(tx.now) }
@@ -194,6 +195,8 @@ fn State.is_clear_of_neighbors(self, load: Load) -> Bool {
 }
 
 fn has_full_cycle(load: Load, cooling: CoolingTable) -> Bool {
+  claim if goes_by(cooling, load) { result }
+
   thickest = load.batch.pieces.max_by(piece => piece.thickness_mm) else return true
   cooling.hours_for(thickest.thickness_mm) is some(hours) and load.starts + hours * 1h <= load.ends
 }
