@@ -16,7 +16,7 @@ pub fn add_routes(edit router: http.Router<Text>) {
 const max_unfinished_loads = 500
 const max_days_ahead = 3_650
 
-data LoadView is Json {
+pub data LoadView is Json {
   id: Text,
   annealer: Text,
   status: Status,
@@ -28,7 +28,7 @@ data LoadView is Json {
   free_cm2: Int,
 }
 
-fn view(id: Str, load: Load, now: Moment) -> LoadView {
+pub fn view(id: Str, load: Load, now: Moment) -> LoadView {
   LoadView {
     id,
     annealer: load.batch.annealer,

@@ -11,6 +11,7 @@ import ./board
 import ./cooling_routes
 import ./members
 import ./pieces
+import ./privacy
 import ./state { database, manager_role }
 
 fn add_routes(edit router: http.Router<Text>) {

@@ -39,12 +39,23 @@ spec fn only_moves_the_rest(before: [Load], after: [Load]) -> Bool {
 }
 
 // When the load at `index` would end, if the first one ran for that many hours.
-spec fn end_after_delay(queue: [Load], first_hours: Int, index: Int) -> Moment {
+pub spec fn end_after_delay(queue: [Load], first_hours: Int, index: Int) -> Moment {
   require 0 <= index < queue.size
 
   if index == 0 { return queue[0].starts + first_hours * 1h }
   batch = queue[index].batch
   max(batch.planned, end_after_delay(queue, first_hours, index - 1)) + batch.hours() * 1h
+}
+
+// Whether each load from `low` and before `high` would still keep its promises.
+spec fn stay_in_time(queue: [Load], first_hours: Int, low: Int, high: Int) -> Bool {
+  require 0 <= low and high <= queue.size
+
+  every i in low..high {
+    every piece in queue[i].batch.pieces {
+      end_after_delay(queue, first_hours, i) <= piece.promised
+    }
+  }
 }
 
 // Returns the queue as it runs with `first` in its first load. Fails with the first load that would
@@ -65,12 +76,17 @@ fn with_first(queue: [Load], first: Batch) -> List<Load> {
   claim if fails Late(late) {
     late.describes(first, end_after_delay(queue, first.hours(), 0)) or any i in 1..queue.size {
       late.describes(queue[i].batch, end_after_delay(queue, first.hours(), i))
+        and stay_in_time(queue, first.hours(), 1, i)
+        and every piece in first.pieces {
+          end_after_delay(queue, first.hours(), 0) <= piece.promised
+        }
     }
   }
 
   var loads: List<Load> = [Load(first, queue[0].starts)]
   for i in 1..queue.size {
     invariant loads.size == i and loads[i - 1].ends == end_after_delay(queue, first.hours(), i - 1)
+    invariant stay_in_time(queue, first.hours(), 1, i)
     invariant every handovers: List<Moment> {
       if is_timetable(queue, handovers) and fits_between(first, queue[0].starts, handovers[0]) {
         loads[i - 1].ends <= handovers[i - 1]
@@ -126,11 +142,13 @@ pub fn book(queue: [Load], booking: Booking, cooling: CoolingTable, slack: Durat
     }
   }
 
-  // **A refusal tells the truth.** It names a load, the earliest promise in it, and when that load
-  // would end if the piece were taken.
+  // **A refusal tells the truth.** It names the first load that would be late, the earliest promise
+  // in it, and when it would end if the piece were taken.
   claim if fails Late(late) {
     cooling.hours_for(booking.thickness_mm) is some(needed) and any i in 0..queue.size {
-      late.describes(queue[i].batch, end_after_delay(queue, max(queue[0].batch.hours(), needed), i))
+      cycle = max(queue[0].batch.hours(), needed)
+      late.describes(queue[i].batch, end_after_delay(queue, cycle, i))
+        and stay_in_time(queue, cycle, 0, i)
     }
   }
 
