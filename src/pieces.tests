@@ -100,6 +100,36 @@ test "of several members who want the last of the shelf at once, one gets it" {
   })
 }
 
+test "a booking that races with its load's cancellation is kept, or else is refused" {
+  with_table(() => {
+    (ann, load) = (add_member("ann"), add_load(add_annealer(), 10))
+    statuses = simulate(
+      only: [],
+      () => tasks.all(
+        () => add_piece(ann, load, 6).status(),
+        () => manager().delete("/loads/{load}").status(),
+      ),
+    )
+
+    expect statuses is (201, 409) | (404, 204)
+    expect ann.get("/pieces").int_at("pieces.size") == Int(statuses.0 == 201)
+  })
+}
+
+test "a booking that races with a slower table gets its hours, or else stops it" {
+  with_table(() => {
+    (ann, load) = (add_member("ann"), add_load(add_annealer(), 10))
+    (vase, supplied) = simulate(
+      only: [],
+      () => tasks.all(() => add_piece(ann, load, 6), () => studio.supply_table([(6, 20)]).status()),
+    )
+
+    hours = if supplied == 200 { 20 } else { 4 }
+    expect supplied is 200 | 409 and vase.text_at("promised_pickup") == "{at(10 + hours + 6)}"
+    expect ann.get("/loads").int_at("loads.0.cycle_hours") == hours
+  })
+}
+
 test "only its owner or the manager can withdraw a piece" {
   with_table(() => {
     (ann, bo, load) = (add_member("ann"), add_member("bo"), add_load(add_annealer(), 10))
