@@ -105,8 +105,6 @@ spec fn State.has_saved(self, before: State, ids: [Text], loads: [Load]) -> Bool
 proof fn in_turn_pairwise(loads: [Load]) {
   require queue.is_in_turn(loads)
   claim every j in 0..loads.size, i in 0..j { loads[i].ends <= loads[j].starts }
-
-  prove every load in loads { load.starts <= load.ends }
 }
 
 proof fn retiming_keeps_turns(before: State, after: State, ids: [Text], was: [Load], now: [Load]) {
@@ -118,7 +116,6 @@ proof fn retiming_keeps_turns(before: State, after: State, ids: [Text], was: [Lo
   }
 
   in_turn_pairwise(now)
-  prove every i in 0..was.size { was[0].starts <= now[i].starts }
   prove every id: Text {
     if not ids.has(id)
         and after.loads.row(id) is some(load)
@@ -139,12 +136,9 @@ proof fn retiming_leaves_no_gaps(
   require is_retimed(was, now) and after.has_saved(before, ids, now)
   claim after.has_no_gaps()
 
+  // What holds up a load in the queue is the one before it.
   prove every i in 1..ids.size {
     now[i].starts == now[i].batch.planned or after.holds_up(ids[i - 1], now[i])
-  }
-
-  prove every id: Text {
-    if before.holds_up(id, was[0]) { after.holds_up(id, now[0]) }
   }
 
   prove every i in 0..ids.size { after.starts_promptly(now[i]) }

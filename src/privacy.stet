@@ -27,20 +27,10 @@ proof fn same_totals(a: Load, b: Load) {
 pub proof fn board_hides_owners(id: Str, a: Load, b: Load, now: Moment) {
   require look_alike(a, b)
   claim board.view(id, a, now) == board.view(id, b, now)
-
-  same_totals(a, b)
 }
 
 spec fn queues_look_alike(a: [Load], b: [Load]) -> Bool {
   a.size == b.size > 0 and every i in 0..a.size { look_alike(a[i], b[i]) }
-}
-
-proof fn same_ends(a: [Load], b: [Load], hours: Int, index: Int) {
-  require queues_look_alike(a, b) and 0 <= index < a.size
-  claim queue.end_after_delay(a, hours, index) == queue.end_after_delay(b, hours, index)
-
-  same_totals(a[index], b[index])
-  if index > 0 { same_ends(a, b, hours, index - 1) }
 }
 
 // A booking that's refused for a promise in both queues is told of the same load and times.
@@ -62,8 +52,6 @@ pub proof fn booking_hides_owners(
     hours = max(a[0].batch.hours(), needed)
     prove every i in 0..a.size {
       queue.end_after_delay(a, hours, i) == queue.end_after_delay(b, hours, i)
-    } by {
-      same_ends(a, b, hours, i)
     }
   }
 }

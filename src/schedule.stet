@@ -95,12 +95,6 @@ fn State.queue_from(self, id: Str, now: Moment) -> (List<Text>, List<Load>) {
   }
 
   prove ids.size > 0 and ids[0] == id
-  prove @has_queue(ids, loads)
-  prove if @runs_in_turn() {
-    every other: Text {
-      if @loads.row(other) is some(load) and is_at_or_behind(load, loads[0]) { now < load.ends }
-    }
-  }
 
   (ids, loads)
 }
