@@ -8,6 +8,9 @@
   to report a late start or a breakdown, so the promises assume that the studio follows the board.
 - **Can a piece be withdrawn once its load has started?** No, not even by the manager, since it's in
   a hot kiln.
+- **Has a load started, if the clock passed its start and was then set back?** The clock may have
+  been wrong either time, so it counts as waiting, within the limits under "Other rules". That's the
+  one case in which a withdrawal from a waiting load can be refused.
 
 ## Rules that must always hold
 1. My piece is ready by the time that I was promised, whatever anyone books in my load or an earlier
@@ -19,6 +22,7 @@
    my piece.
 6. Only the manager sets up annealers, schedules loads, supplies the table and hands out tokens.
 7. A booking that I was told about is never lost.
+8. No other member learns that a piece is mine, or what its label is.
 
 ## Other rules
 - Thickness is in whole millimeters, so round up. One between two rows takes the thicker row, and

@@ -68,7 +68,8 @@ refused with 409, and the reply says which promise is in the way, though not who
 The manager can also do all that a member or an owner can. If a list has a `next`, pass it as
 `?from=` for the rest. Send an `Idempotency-Key` header to make a write safe to retry. An error is
 `{error, message}`, and the board's own 409s are `breaks_promise`, `no_room`, `too_thick`,
-`already_started`, `not_empty`, `time_taken`, `has_loads` and `too_many`.
+`already_started`, `not_empty`, `time_taken`, `has_loads` and `too_many`. One with the code
+`conflict` is for a load that missed a new table or capacity before the clock was set back.
 
 ## What's proved, and what isn't
 
@@ -76,21 +77,53 @@ The manager can also do all that a member or an owner can. If a list has a `next
 the hours of the piece that needs longest, it doesn't start before its planned time, and its pieces
 fit the capacity that it was scheduled with.
 
-**Proved of each change to an annealer's queue of loads** (src/queue.stet, src/cooling.stet):
-- After a booking, a withdrawal or a new table, the loads run one after another, and no other piece
-  is lost or has its promise changed.
-- A piece gets the table's hours for its thickness, and a thicker one never gets fewer.
-- A piece that's on the table and has room is taken if any timing of those loads, in the same order,
+**Proved of the saved data, for every route,** including any that's added later (`State.rules` in
+src/state.stet, and src/invariants.stet):
+- A piece stays in its load, with its owner, label, size and promise, unless the change withdraws
+  that very piece. So no booking, cancellation or new table can lose one.
+- A member adds and withdraws only their own pieces, and only the manager changes the setup.
+- An annealer's loads never overlap, and each starts at its planned time or as an earlier one ends.
+- A load that has started doesn't change.
+- Each piece in a waiting load has the hours that the table in force gives it, and the load has its
+  annealer's capacity.
+
+The last three are proved from a new studio onward, and nothing checks data that's already on the
+disk against them. The last one also supposes that the clock is never set back.
+
+**Proved of a booking, a withdrawal and a new table** (src/queue.stet, src/schedule.stet,
+src/cooling.stet):
+- A piece gets the table's hours for its thickness, and a thicker one never gets fewer. It's
+  promised the end of its load plus its annealer's slack.
+- The queue that's worked on is the load and all the later ones in its annealer.
+- A piece that's on the table and has room is taken if any timing of that queue, in the same order,
   would keep the promises. The limit of 200 pieces comes before that.
-- Only a piece's owner or the manager can withdraw it, and no promise ever stops them.
+- A queue takes a new table that covers its pieces, on the same terms.
+- A piece's owner or the manager can always withdraw it from a waiting load. No promise stops them,
+  though after the clock is set back the check on the cycle (below) can.
+- A `breaks_promise` refusal is about a load in the queue that really would be late. It has the
+  earliest promise in that load, and the time at which the load would have ended.
 
-Reading that queue from the store, saving it, and knowing who the caller is aren't proved.
+Those on what's taken or refused are claims about one queue. That the route passes on the queue's
+answer is only tested, though `State.book` is proved to take a piece that fits its load's shelf and
+present cycle.
 
-**Checked on every write,** which is undone if it fails (`State.rules` in src/state.stet): an
-annealer's loads don't overlap, a load that has started doesn't change, each load has the table's
-cycle for its thickest piece, a promise doesn't change, a member touches only their own pieces, and
-only the manager changes the setup.
+**Proved about privacy** (src/privacy.stet): a load's entry on the board is the same whatever its
+pieces' ids, owners and labels are. If a booking is refused with `breaks_promise`, so is what that
+says. This covers the functions that make the entry and the refusal, and not the routes around them.
 
-**Only tested:** sign-in, who sees what, the replies, bookings at the same moment, and that a
-booking survives a crash, a power loss or a full disk. The server is also compared with a plain
-model of the spec on generated actions, and slow/largest.stet runs it with 100,000 pieces booked.
+The proofs take the store's word for its tables and indexes. They don't cover who the caller is, or
+how a handler reads a request, turns a failure into a status and writes its reply. Nor do they rule
+out a panic, which fails its request and saves nothing.
+
+**Checked on every write,** which is undone if it fails: no piece is lost or changed, who may change
+what, no overlap, no change to a load that has started, the thickest piece's cycle and the capacity.
+The last two are what protect a load after the clock is set back. That a new piece doesn't take the
+id of another, with a different promise, is only checked.
+
+**Only tested:** sign-in, the replies, that a member's lists have only their own pieces, that the
+route takes a table which every annealer's queue takes, that a valid load can be scheduled or
+canceled, a clock that's set back, requests at the same moment, and that a booking survives a crash,
+a power loss or a full disk. src/privacy.tests runs the server twice, with a piece's owner or label
+changed, and compares what another member gets from every route. The server is also compared with a
+plain model of the spec on generated actions, and slow/largest.stet runs it with 100,000 pieces
+booked.

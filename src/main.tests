@@ -69,7 +69,7 @@ fn set_up_customer(name: Str) -> Customer {
 test "no route shows or changes another member's piece, or lets a member act as the manager" {
   set_time_limit(5m)
 
-  // The board adds up everyone's pieces. board.tests checks that it shows none of them.
+  // The board adds up everyone's pieces. privacy.tests checks that it gives none of them away.
   access_test.run(with_loads, set_up_customer, [:shared_reply("GET /loads")])
 }
 

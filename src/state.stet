@@ -148,7 +148,8 @@ pub State is saved_state.Stored {
     kept_pieces = tx.keeps_rule("a piece stays as it was booked until it's withdrawn", none_lost)
     proved require kept_pieces
 
-    // These are about loads that the change didn't read, so they rest on invariants.stet.
+    // These are about loads that the change didn't read, so they rest on invariants.stet. The guard
+    // on neighbors has no line, since a proof can't follow its walk. `runs_in_turn` says more.
     if not tx.skips_proof {
       proved require if before.runs_in_turn() { after.runs_in_turn() }
       proved require if before.runs_in_turn() { only_waiting }
