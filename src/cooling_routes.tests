@@ -83,3 +83,20 @@ test "after the clock is set back, a load that missed a slower table is refused 
     expect add_piece(manager(), load, 6).text_at("expected_ready") == "{at(19)}"
   })
 }
+
+test "after the clock is set back, the manager can clear a load that can't take the table it missed" {
+  with_table(() => {
+    (ann, load) = (add_member("ann"), add_load(add_annealer(), 10))
+    vases = [add_piece(ann, load, 12), add_piece(ann, load, 12)]
+    move_clock(11h)
+    expect supply_table([(6, 4), (12, 20)]).status() == 200
+
+    move_clock(-2h)
+    expect supply_table([(6, 4), (12, 20)]).text_at("error") == "breaks_promise"
+    for vase in vases {
+      expect manager().delete(studio.path_of(vase)).status() == 204
+    }
+
+    expect add_piece(ann, load, 12).text_at("expected_ready") == "{at(30)}"
+  })
+}
