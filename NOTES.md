@@ -44,9 +44,11 @@
 - A manager's pieces belong to their name in `MANAGER_TOKENS`.
 - Loads that are done are kept for good, and their pieces stay in `GET /pieces`.
 - Time is the machine's clock. If that's set back past a load's start, the load counts as waiting
-  again. If it missed a slower table meanwhile, a change that would leave it short of cooling gets
-  409 until the manager sends the table again. If it missed a change of capacity, it takes no more
-  pieces.
+  again. If it missed a change of capacity meanwhile, it takes no more pieces.
+- If such a load missed a slower table, it keeps its old cycle until the manager sends the table
+  again. Until then a booking gets 409 if the load would still run too short, and so does a
+  withdrawal that would cut its cycle to less than the other pieces need. Those others can be
+  withdrawn, so the manager can always empty it.
 - The limits are 100 annealers, 500 loads that aren't done, 200 pieces in a load, starts up to 3,650
   days ahead, 1,000 mm, 10,000 hours of cooling, 720 hours of slack, 1,000,000 cm², and 100 bytes in
   a name or a label.

@@ -72,7 +72,7 @@ pub const database = saved_state.Database<State>.new()
 // A load that has started misses any new table or capacity. If the clock is then set back, it's
 // waiting again, and an honest request can break a rule. These are what the caller is told.
 const missed_table: Literal =
-  "a load is behind the cooling table, so the manager must send it again"
+  "a load is behind the cooling table, so the manager must send it again or withdraw other pieces"
 
 const missed_resize: Literal = "the annealer's capacity has changed since this load was scheduled"
 
@@ -106,8 +106,8 @@ pub State is saved_state.Stored {
     tx.guard_rule("an annealer runs one load at a time", in_turn)
 
     // A new table applies to every waiting load, including any that the change left alone.
-    full_cycles = loads.all_changes(before.loads, (_, _, now) => {
-      now is not some(load) or has_full_cycle(load, cooling)
+    full_cycles = loads.all_changes(before.loads, (_, was, now) => {
+      now is not some(load) or has_full_cycle(load, cooling) or is_no_worse_cooled(was, load)
     })
       and (cooling.rows == before.cooling.rows
         or after.waiting_loads(tx.now).all(load => has_full_cycle(load, cooling)))
@@ -200,6 +200,14 @@ fn has_full_cycle(load: Load, cooling: CoolingTable) -> Bool {
 
   thickest = load.batch.pieces.max_by(piece => piece.thickness_mm) else return true
   cooling.hours_for(thickest.thickness_mm) is some(hours) and load.starts + hours * 1h <= load.ends
+}
+
+// A load that missed a table may move or lose pieces if it runs for as long as it did, or else
+// nobody could clear it. `keeps_pieces` ensures that a load which hasn't grown has no new piece.
+fn is_no_worse_cooled(before: Load?, after: Load) -> Bool {
+  before is some(was)
+    and after.batch.pieces.size <= was.batch.pieces.size
+    and was.batch.hours() <= after.batch.hours()
 }
 
 fn keeps_promises(before: Load?, after: Load?) -> Bool {

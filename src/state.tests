@@ -95,6 +95,24 @@ test "a load gets the cycle that its thickest piece needs" {
   expect broken_rule(with_load(-1), "manager", state => { state.cooling = taking(5) }) is none
 }
 
+test "a load that missed a table may lose a piece, but can't gain one or run shorter" {
+  (vase, bowl, cup) = (piece("vase", 4, 99), piece("bowl", 3, 99), piece("cup", 3, 99))
+  var behind = State { ..with_load(10), cooling: taking(5) }
+  behind.loads.put("a", load_at(10, [vase, bowl]))
+
+  (pieces, withdrawn, is_allowed) = each(
+    ([vase][..], "bowl", true),
+    ([bowl][..], "vase", false),
+    ([vase, bowl, cup][..], "", false),
+  )
+  broken = broken_rule(behind, "ann", state => {
+    state.loads.put("a", load_at(10, pieces))
+    state.last_withdrawn = withdrawn
+  })
+
+  expect if is_allowed { broken is none } else { broken == "{missed_table}" }
+}
+
 test "a load is filled to its annealer's capacity" {
   (annealer, capacity_cm2) = each(("kiln", 999), ("kiln", 1_001), ("nowhere", 1_000))
   other = Load(load.Batch(annealer, capacity_cm2, hour(10)), hour(0))
