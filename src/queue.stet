@@ -125,7 +125,7 @@ pub fn book(queue: [Load], booking: Booking, cooling: CoolingTable, slack: Durat
   claim if succeeds {
     result[0].batch.pieces.last() is some(added)
       and result[0].batch.pieces == queue[0].batch.pieces + [added]
-      and (added.id, added.owner) == (booking.id, booking.owner)
+      and (added.id, added.owner, added.label) == (booking.id, booking.owner, booking.label)
       and (added.thickness_mm, added.area_cm2) == (booking.thickness_mm, booking.area_cm2)
       and cooling.hours_for(added.thickness_mm) == added.hours
       and added.promised == result[0].ends + slack

@@ -170,7 +170,7 @@ pub fn State.book(edit self, id: Str, booking: Booking, now: Moment) -> Load {
       and result.batch.has_place_of(was.batch)
       and result.batch.pieces.last() is some(added)
       and result.batch.pieces == was.batch.pieces + [added]
-      and (added.id, added.owner) == (booking.id, booking.owner)
+      and (added.id, added.owner, added.label) == (booking.id, booking.owner, booking.label)
       and (added.thickness_mm, added.area_cm2) == (booking.thickness_mm, booking.area_cm2)
       and @cooling.hours_for(added.thickness_mm) == added.hours
       and @annealers.row(was.batch.annealer) is some(its_annealer)
