@@ -17,6 +17,18 @@ test "the board lists every annealer's loads in the order that they start" {
   })
 }
 
+test "a load that's held up shows its annealer, its planned start and its real one" {
+  with_table(() => {
+    kiln = add_annealer()
+    expect add_piece(manager(), add_load(kiln, 10), 12).status() == 201
+    held_up = schedule(kiln, 11)
+    expect held_up.text_at("annealer") == kiln
+    expect held_up.text_at("planned_start") == "{at(11)}"
+      and held_up.text_at("starts") == "{at(18)}"
+    expect manager().get("/loads").json_at("loads.1") == held_up.body
+  })
+}
+
 test "a load needs a real annealer, and a time of its own in the next ten years" {
   with_server(() => {
     (blue, red) = (add_annealer(), add_annealer())

@@ -18,6 +18,16 @@ test "a member is promised the end of the load plus the annealer's slack" {
   })
 }
 
+test "a piece is shown as it was booked" {
+  with_table(() => {
+    (issued, load) = (studio.enroll("ann"), add_load(add_annealer(), 10))
+    vase = add_piece(studio.holder_of("ann", issued), load, 7, area_cm2: 250)
+    expect vase.text_at("owner") == issued.text_at("id") and vase.text_at("label") == "ann's vase"
+    expect vase.int_at("thickness_mm") == 7 and vase.int_at("area_cm2") == 250
+    expect manager().get("/loads/{load}/pieces").json_at("pieces.0") == vase.body
+  })
+}
+
 test "a refusal names the promise in a later load, and changes nothing" {
   with_table(() => {
     (ann, bo, kiln) = (add_member("ann"), add_member("bo"), add_annealer())
@@ -30,6 +40,8 @@ test "a refusal names the promise in a later load, and changes nothing" {
     expect refused.text_at("load") == second
     expect refused.text_at("promised_pickup") == "{at(24)}"
     expect refused.text_at("would_be_ready") == "{at(30)}"
+    expect refused.text_at("message")
+      == "A pickup that's promised for {at(24)} wouldn't be ready until {at(30)}."
     expect not refused.contains(vase.text_at("owner"))
     expect bo.get("/loads").body == before
 
