@@ -3,14 +3,22 @@
 ## Open questions about the spec
 - **What if a new cooling table would make a promise late?** Then "the full cycle" and "nobody's
   pickup is late" can't both hold. The table is refused, and the refusal names the load, so that the
-  manager can withdraw pieces and send it again. Until then the old table is in force.
+  manager can withdraw pieces and send it again. Until then the old table is in force, for new
+  bookings too. The alternative is to take the table, and let those promises be late.
 - **Does a load start by the clock, or when someone shuts the door?** By the clock. There's no way
   to report a late start or a breakdown, so the promises assume that the studio follows the board.
 - **Can a piece be withdrawn once its load has started?** No, not even by the manager, since it's in
   a hot kiln.
 - **Has a load started, if the clock passed its start and was then set back?** The clock may have
-  been wrong either time, so it counts as waiting, within the limits under "Other rules". That's the
-  one case in which a withdrawal from a waiting load can be refused.
+  been wrong either time, so it counts as waiting, within the limits under "Other rules". If the
+  kiln is hot, a member can then book into it, or withdraw its thickest piece, after which the
+  board calls it done too soon. The alternative is to make a start final, but then a clock that
+  jumped ahead once would shut every load that it passed.
+- **Should such a load be held back, if it missed a slower table or a smaller capacity?** It isn't,
+  and nobody is warned, so unless the manager steps in it runs too short or holds too much. The
+  alternative is to mark it on the board, or to keep it from starting, which could break promises.
+- **May one member take all of a load?** Yes, there's no quota. 200 pieces of 1 cm² shut everyone
+  else out, until the manager withdraws them one by one.
 
 ## Rules that must always hold
 1. My piece is ready by the time that I was promised, whatever anyone books in my load or an earlier
@@ -49,6 +57,7 @@
   again. Until then a booking gets 409 if the load would still run too short, and so does a
   withdrawal that would cut its cycle to less than the other pieces need. Those others can be
   withdrawn, so the manager can always empty it.
+- A request's body may be 64 KiB, which holds a table of 1,000 rows unless it's deeply indented.
 - The limits are 100 annealers, 500 loads that aren't done, 200 pieces in a load, starts up to 3,650
   days ahead, 1,000 mm, 10,000 hours of cooling, 720 hours of slack, 1,000,000 cm², and 100 bytes in
   a name or a label.

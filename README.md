@@ -66,10 +66,15 @@ refused with 409, and the reply says which promise is in the way, though not who
 | `GET /healthz` | anyone | Says whether the server is ready |
 
 The manager can also do all that a member or an owner can. If a list has a `next`, pass it as
-`?from=` for the rest. Send an `Idempotency-Key` header to make a write safe to retry. An error is
-`{error, message}`, and the board's own 409s are `breaks_promise`, `no_room`, `too_thick`,
-`already_started`, `not_empty`, `time_taken`, `has_loads` and `too_many`. One with the code
-`conflict` is for a load that missed a new table or capacity before the clock was set back.
+`?from=` for the rest.
+
+Send an `Idempotency-Key` header to make a write safe to retry for a day. A token is never sent
+twice, so a retry of a write that made one gets 409 `already_done`. Replace that token to get
+another.
+
+An error is `{error, message}`, and the board's own 409s are `breaks_promise`, `no_room`,
+`too_thick`, `already_started`, `not_empty`, `time_taken`, `has_loads` and `too_many`. One with the
+code `conflict` is for a load that missed a new table or capacity before the clock was set back.
 
 ## What's proved, and what isn't
 
@@ -88,18 +93,24 @@ src/state.stet, and src/invariants.stet):
   annealer's capacity.
 
 The last three are proved from a new studio onward, and nothing checks data that's already on the
-disk against them. The last one also supposes that the clock is never set back.
+disk against them.
+
+**The last two rely on the machine's clock.** If it's set back past a load's start, that load counts
+as waiting again, so its pieces and its cycle can be changed even if the kiln is hot. If it missed a
+new table or capacity meanwhile, it keeps the old one, and the board gives no warning. So after
+setting the clock back, send the table again and check the loads that had started.
 
 **Proved of a booking, a withdrawal and a new table** (src/queue.stet, src/schedule.stet,
 src/cooling.stet):
-- A piece gets the table's hours for its thickness, and a thicker one never gets fewer. It's
-  promised the end of its load plus its annealer's slack.
+- A piece is saved with the owner, label and size that it was booked with.
+- It gets the table's hours for its thickness, and a thicker one never gets fewer. It's promised the
+  end of its load plus its annealer's slack.
 - The queue that's worked on is the load and all the later ones in its annealer.
 - A piece that's on the table and has room is taken if any timing of that queue, in the same order,
   would keep the promises. The limit of 200 pieces comes before that.
 - A queue takes a new table that covers its pieces, on the same terms.
-- A piece's owner or the manager can always withdraw it from a waiting load. No promise stops them,
-  though after the clock is set back the check on the cycle (below) can.
+- No promise stops a piece's owner or the manager from withdrawing it from a waiting load. Only the
+  check on cycles (below) can, and only after the clock is set back.
 - A `breaks_promise` refusal is about a load in the queue that really would be late. It has the
   earliest promise in that load, and the time at which the load would have ended.
 
@@ -108,8 +119,9 @@ answer is only tested, though `State.book` is proved to take a piece that fits i
 present cycle.
 
 **Proved about privacy** (src/privacy.stet): a load's entry on the board is the same whatever its
-pieces' ids, owners and labels are. If a booking is refused with `breaks_promise`, so is what that
-says. This covers the functions that make the entry and the refusal, and not the routes around them.
+pieces' ids, owners and labels are. A booking's `breaks_promise` refusal doesn't depend on them
+either. This covers the functions that make the entry and the refusal, and not the routes around
+them.
 
 The proofs take the store's word for its tables and indexes. They don't cover who the caller is, or
 how a handler reads a request, turns a failure into a status and writes its reply. Nor do they rule
@@ -117,8 +129,8 @@ out a panic, which fails its request and saves nothing.
 
 **Checked on every write,** which is undone if it fails: no piece is lost or changed, who may change
 what, no overlap, no change to a load that has started, the thickest piece's cycle and the capacity.
-The last two are what protect a load after the clock is set back. That a new piece doesn't take the
-id of another, with a different promise, is only checked.
+In a load that missed a table or capacity, the last two only stop a change from making it worse.
+That a new piece doesn't take the id of another, with a different promise, is only checked.
 
 **Only tested:** sign-in, the replies, that a member's lists have only their own pieces, that the
 route takes a table which every annealer's queue takes, that a valid load can be scheduled or
