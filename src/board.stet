@@ -25,6 +25,7 @@ pub data LoadView is Json {
   ends: Moment,
   cycle_hours: Int,
   piece_count: Int,
+  late_count: Int,
   free_cm2: Int,
 }
 
@@ -38,6 +39,7 @@ pub fn view(id: Str, load: Load, now: Moment) -> LoadView {
     ends: load.ends,
     cycle_hours: load.batch.hours(),
     piece_count: load.batch.pieces.size,
+    late_count: load.batch.pieces.count(piece => load.is_late_for(piece)),
     free_cm2: load.batch.free_cm2(),
   }
 }
@@ -80,10 +82,7 @@ fn create(manager: Manager, request: Request, new: NewLoad) -> Response {
 
     earlier = slots.filter(it => it.annealer == new.annealer and it.planned < new.planned_start)
     free_at = earlier.max_by(it => it.ends)?.ends else tx.now
-    load = Load(Batch(new.annealer, annealer.capacity_cm2, new.planned_start), free_at) catch _ {
-      panic("an empty load has no promise to break")
-    }
-
+    load = Load(Batch(new.annealer, annealer.capacity_cm2, new.planned_start), free_at)
     id = tx.new_id()
     state.loads.insert(id, load)
     Created(view(id, load, tx.now)).respond()

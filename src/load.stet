@@ -89,9 +89,6 @@ pub type Load { pub readonly batch: Batch, pub readonly starts: Moment, pub read
   // **Nothing cracks.** Every piece is in the annealer for as long as it needs.
   claim every piece in @batch.pieces { @starts + piece.hours * 1h <= @ends }
 
-  // **Nobody waits.** Every piece is ready by its promised pickup.
-  claim every piece in @batch.pieces { @ends <= piece.promised }
-
   // It never starts before the time that the manager gave, or runs for longer than it has to.
   claim @batch.planned <= @starts and @ends == @starts + @batch.hours() * 1h
 
@@ -109,23 +106,43 @@ pub spec fn Late.describes(self, batch: Batch, ends: Moment) -> Bool {
     and every piece in batch.pieces { @promised <= piece.promised }
 }
 
+// Whether a piece that's now ready at `ready` is unharmed if it's ready at `ends` instead.
+pub spec fn Piece.can_wait(self, ready: Moment, ends: Moment) -> Bool {
+  ends <= @promised or ends <= ready
+}
+
+pub spec fn Batch.can_wait(self, ready: Moment, ends: Moment) -> Bool {
+  every piece in @pieces { piece.can_wait(ready, ends) }
+}
+
 // Runs the batch at its planned time, or when the annealer is free if that's later.
 pub fn Load.new(take batch: Batch, free_at: Moment) -> Load {
-  spec would_end = max((old batch).planned, free_at) + (old batch).hours() * 1h
-  claim if fails Late(late) { late.describes(old batch, would_end) }
-
   starts = max(batch.planned, free_at)
   ends = starts + batch.hours() * 1h
-  if batch.pieces.min_by(piece => piece.promised) is some(first) and first.promised < ends {
+  Load { batch, starts, ends }
+}
+
+pub fn Load.is_late_for(self, piece: Piece) -> Bool { piece.promised < @ends }
+
+// Fails with Late if the load ends after both `ready`, when it ended before a change, and a
+// promise.
+pub fn Load.check_promises(self, ready: Moment) {
+  claim succeeds == @batch.can_wait(ready, @ends)
+  claim if fails Late(late) { ready < @ends and late.describes(@batch, @ends) }
+
+  if ready < @ends { @check_in_time_for(@batch.pieces) }
+}
+
+// Fails with Late if the load ends after the promise of one of these pieces.
+pub fn Load.check_in_time_for(self, pieces: [Piece]) {
+  if pieces.min_by(piece => piece.promised) is some(first) and @is_late_for(first) {
     fail Late {
-      annealer: batch.annealer,
-      planned: batch.planned,
+      annealer: @batch.annealer,
+      planned: @batch.planned,
       promised: first.promised,
-      ready: ends,
+      ready: @ends,
     }
   }
-
-  Load { batch, starts, ends }
 }
 
 // A load that's waiting is the only kind that can change.

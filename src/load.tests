@@ -13,8 +13,17 @@ test "a load waits for the annealer, and an empty one takes no time" {
 test "a load may end at the very moment of a promise, and no later" {
   full = batch(10, [piece("a", 4, 30), piece("b", 8, 20)])
   expect Load(full, hour(12)).ends == hour(20)
-  expect Load(full, hour(12) + 1us) fails Late { .. }
-  expect Load(full, hour(25)) fails late and late.promised == hour(20) and late.ready == hour(33)
+  Load(full, hour(12)).check_promises(hour(18))
+  expect Load(full, hour(12) + 1us).check_promises(hour(18)) fails Late { .. }
+  expect Load(full, hour(25)).check_promises(hour(18)) fails late
+    and late.promised == hour(20)
+    and late.ready == hour(33)
+}
+
+test "a load that's late may stay as late, and get no later" {
+  delayed = Load(batch(10, [piece("a", 4, 20)]), hour(30))
+  delayed.check_promises(each(hour(34), hour(35)))
+  expect delayed.check_promises(hour(34) - 1us) fails Late { .. }
 }
 
 test "the last square centimeter can be booked" {

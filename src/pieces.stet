@@ -29,6 +29,7 @@ data PieceView is Json {
   status: Status,
   expected_ready: Moment,
   promised_pickup: Moment,
+  late: Bool,
 }
 
 fn view(load_id: Str, load: Load, piece: Piece, now: Moment) -> PieceView {
@@ -42,6 +43,7 @@ fn view(load_id: Str, load: Load, piece: Piece, now: Moment) -> PieceView {
     status: load.status(now),
     expected_ready: load.ends,
     promised_pickup: piece.promised,
+    late: load.is_late_for(piece),
   }
 }
 
@@ -105,7 +107,6 @@ fn withdraw(caller: SignedIn<Text>, request: Request, id: Str, piece: Str) -> Re
       match e {
         NoSuchPiece(_) => fail error.not_found()
         NotYours(_) => fail error.forbidden("only its owner or the manager can withdraw a piece")
-        Late(_) => panic("a withdrawal makes no load later")
       }
     }
 

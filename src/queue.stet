@@ -1,5 +1,7 @@
 // How a change to one load moves those behind it. A queue is some waiting load and all the later
 // ones in its annealer, in order. Nothing here moves the start of the first.
+//
+// A change harms a promise if a piece would be ready after both that and its present ready time.
 import ./access { Person }
 import ./cooling { CoolingTable, Millimeters }
 import ./load { Area, Batch, Late, Load, Name, Piece }
@@ -16,17 +18,17 @@ pub spec fn is_in_turn(loads: [Load]) -> Bool {
   every i in 1..loads.size { loads[i - 1].ends <= loads[i].starts }
 }
 
-// Whether a batch that's given the annealer at `from` keeps its promises, and is out by `until`.
-spec fn fits_between(batch: Batch, from: Moment, until: Moment) -> Bool {
-  ends = max(batch.planned, from) + batch.hours() * 1h
-  ends <= until and every piece in batch.pieces { ends <= piece.promised }
+// Whether the load harms no promise if it's given the annealer at `from`, and is out by `until`.
+spec fn fits_between(load: Load, from: Moment, until: Moment) -> Bool {
+  ends = max(load.batch.planned, from) + load.batch.hours() * 1h
+  ends <= until and load.batch.can_wait(load.ends, ends)
 }
 
-// Whether every promise would be kept if each load were given the annealer from its own handover to
+// Whether no promise would be harmed if each load were given the annealer from its own handover to
 // the next. The first load is left to the caller.
 pub spec fn is_timetable(queue: [Load], handovers: [Moment]) -> Bool {
   handovers.size == queue.size
-    and every i in 1..queue.size { fits_between(queue[i].batch, handovers[i - 1], handovers[i]) }
+    and every i in 1..queue.size { fits_between(queue[i], handovers[i - 1], handovers[i]) }
 }
 
 // The first load keeps its place and its start, and those behind it keep their pieces and their
@@ -47,56 +49,49 @@ pub spec fn end_after_delay(queue: [Load], first_hours: Int, index: Int) -> Mome
   max(batch.planned, end_after_delay(queue, first_hours, index - 1)) + batch.hours() * 1h
 }
 
-// Whether each load from `low` and before `high` would still keep its promises.
+// Whether no load from `low` and before `high` would harm a promise.
 spec fn stay_in_time(queue: [Load], first_hours: Int, low: Int, high: Int) -> Bool {
   require 0 <= low and high <= queue.size
 
   every i in low..high {
-    every piece in queue[i].batch.pieces {
-      end_after_delay(queue, first_hours, i) <= piece.promised
-    }
+    queue[i].batch.can_wait(queue[i].ends, end_after_delay(queue, first_hours, i))
   }
 }
 
-// Returns the queue as it runs with `first` in its first load. Fails with the first load that would
-// end after one of its promises.
+// Returns the queue as it runs with `first` in its first load, whatever that does to the promises.
 fn with_first(queue: [Load], first: Batch) -> List<Load> {
   require not queue.is_empty() and first.planned == queue[0].batch.planned
   proved require first.has_place_of(queue[0].batch)
-  claim if succeeds {
-    only_moves_the_rest(queue, result) and result[0].batch == first and is_back_to_back(result)
-  }
-
-  claim every handovers: List<Moment> {
-    if is_timetable(queue, handovers) and fits_between(first, queue[0].starts, handovers[0]) {
-      succeeds
-    }
-  }
-
-  claim if fails Late(late) {
-    late.describes(first, end_after_delay(queue, first.hours(), 0)) or any i in 1..queue.size {
-      late.describes(queue[i].batch, end_after_delay(queue, first.hours(), i))
-        and stay_in_time(queue, first.hours(), 1, i)
-        and every piece in first.pieces {
-          end_after_delay(queue, first.hours(), 0) <= piece.promised
-        }
-    }
-  }
+  claim only_moves_the_rest(queue, result) and result[0].batch == first and is_back_to_back(result)
+  claim every i in 0..queue.size { result[i].ends == end_after_delay(queue, first.hours(), i) }
 
   var loads: List<Load> = [Load(first, queue[0].starts)]
   for i in 1..queue.size {
-    invariant loads.size == i and loads[i - 1].ends == end_after_delay(queue, first.hours(), i - 1)
-    invariant stay_in_time(queue, first.hours(), 1, i)
-    invariant every handovers: List<Moment> {
-      if is_timetable(queue, handovers) and fits_between(first, queue[0].starts, handovers[0]) {
-        loads[i - 1].ends <= handovers[i - 1]
-      }
-    }
+    invariant loads.size == i
+    invariant every j in 0..i { loads[j].ends == end_after_delay(queue, first.hours(), j) }
 
     loads.push(Load(queue[i].batch, loads[i - 1].ends))
   }
 
   loads
+}
+
+// Fails with the first load from `low` on that harms a promise. `ready` has each load's present
+// end.
+fn check_promises(loads: [Load], ready: [Moment], low: Size) {
+  require ready.size == loads.size
+  claim succeeds == every i in low..loads.size { loads[i].batch.can_wait(ready[i], loads[i].ends) }
+  claim if fails Late(late) { is_first_harm(late, loads, ready, low) }
+
+  for i in low..loads.size { loads[i].check_promises(ready[i]) }
+}
+
+spec fn is_first_harm(late: Late, loads: [Load], ready: [Moment], low: Size) -> Bool {
+  ready.size == loads.size and any i in low..loads.size {
+    ready[i] < loads[i].ends
+      and late.describes(loads[i].batch, loads[i].ends)
+      and every j in low..i { loads[j].batch.can_wait(ready[j], loads[j].ends) }
+  }
 }
 
 // A piece that has no promise yet.
@@ -105,10 +100,10 @@ pub data Booking { id: Text, owner: Text, label: Name, thickness_mm: Millimeters
 pub data TooThick {}
 pub data NoRoom { free_cm2: Int }
 
-// Whether the load could run for at least that long, keep its promises and be out by `until`.
+// Whether the load could run for at least that long, harm no promise and be out by `until`.
 spec fn could_run_for(load: Load, hours: Int, until: Moment) -> Bool {
   ends = max(load.ends, load.starts + hours * 1h)
-  ends <= until and every piece in load.batch.pieces { ends <= piece.promised }
+  ends <= until and load.batch.can_wait(load.ends, ends)
 }
 
 // Adds a piece to the end of the first load. Fails with TooThick, NoRoom or Late.
@@ -132,7 +127,7 @@ pub fn book(queue: [Load], booking: Booking, cooling: CoolingTable, slack: Durat
   }
 
   // **No needless refusal.** A piece that's on the table and has room is taken if there's any
-  // timetable at all that keeps the promises.
+  // timetable at all that harms no promise.
   claim every handovers: List<Moment> {
     if cooling.hours_for(booking.thickness_mm) is some(needed)
         and booking.area_cm2 <= queue[0].batch.free_cm2()
@@ -142,12 +137,13 @@ pub fn book(queue: [Load], booking: Booking, cooling: CoolingTable, slack: Durat
     }
   }
 
-  // **A refusal tells the truth.** It names the first load that would be late, the earliest promise
-  // in it, and when it would end if the piece were taken.
+  // **A refusal tells the truth.** It names the first load that would harm a promise, the earliest
+  // promise in it, and when it would end if the piece were taken.
   claim if fails Late(late) {
     cooling.hours_for(booking.thickness_mm) is some(needed) and any i in 0..queue.size {
       cycle = max(queue[0].batch.hours(), needed)
       late.describes(queue[i].batch, end_after_delay(queue, cycle, i))
+        and queue[i].ends < late.ready
         and stay_in_time(queue, cycle, 0, i)
     }
   }
@@ -165,7 +161,9 @@ pub fn book(queue: [Load], booking: Booking, cooling: CoolingTable, slack: Durat
   piece = Piece { id, owner, label, thickness_mm, area_cm2, hours, promised }
   fuller = first.batch.with_piece(piece) else fail NoRoom { free_cm2: first.batch.free_cm2() }
   prove fuller.hours() == max(first.batch.hours(), hours)
-  with_first(queue, fuller)
+  loads = with_first(queue, fuller)
+  check_promises(loads, queue.map(load => load.ends), 0)
+  loads
 }
 
 pub data NoSuchPiece {}
@@ -195,26 +193,27 @@ pub fn withdraw(queue: [Load], id: Str, person: Person) -> List<Load> {
     succeeds
   }
 
-  claim if is_in_turn(queue) { never fails Late(_) }
+  // No load ends later, so no promise is in the way.
+  claim if succeeds and is_in_turn(queue) {
+    every i in 0..queue.size { result[i].ends <= queue[i].ends }
+  }
 
   batch = queue[0].batch
   if not batch.pieces.any(piece => piece.id == id) { fail NoSuchPiece {} }
   if batch.pieces.any(piece => piece.id == id and not person.may_handle(piece)) { fail NotYours {} }
 
-  // The times that the loads have now still keep every promise.
-  spec handovers = queue.map(load => load.ends)
-  prove if is_in_turn(queue) { is_timetable(queue, handovers) }
   with_first(queue, batch.without_piece(id))
 }
 
-// Whether the table covers every piece, and each would get its hours and be out by its promise if
+// Whether the table covers every piece, and each would get its hours with no promise harmed if
 // each load were given the annealer until its own handover.
 spec fn suits_table(queue: [Load], cooling: CoolingTable, handovers: [Moment]) -> Bool {
   handovers.size == queue.size and every i, load in queue {
     starts = if i == 0 { load.starts } else { max(load.batch.planned, handovers[i - 1]) }
     starts <= handovers[i] and every piece in load.batch.pieces {
       cooling.hours_for(piece.thickness_mm) is some(hours)
-        and starts + hours * 1h <= handovers[i] <= piece.promised
+        and starts + hours * 1h <= handovers[i]
+        and piece.can_wait(load.ends, handovers[i])
     }
   }
 }
@@ -243,15 +242,21 @@ pub fn with_table(queue: [Load], cooling: CoolingTable) -> List<Load> {
       and every i, load in result { load.batch.follows(cooling, queue[i].batch) }
   }
 
-  // **No needless refusal.** The table is taken if any timetable at all would keep the promises.
+  claim if succeeds {
+    every i, load in result { load.batch.can_wait(queue[i].ends, load.ends) }
+  }
+
+  // **No needless refusal.** The table is taken if any timetable at all would harm no promise.
   claim every handovers: List<Moment> {
     if suits_table(queue, cooling, handovers) { succeeds }
   }
 
   // **A refusal tells the truth.** It names a load, the earliest promise in it, and when that load
-  // would end under the table.
+  // would end under the table, which is later than it does now.
   claim if fails Late(late) {
-    any i in 0..queue.size { late.describes(queue[i].batch, end_under(cooling, queue, i)) }
+    any i in 0..queue.size {
+      late.describes(queue[i].batch, end_under(cooling, queue, i)) and queue[i].ends < late.ready
+    }
   }
 
   claim if fails TooThick(_) {
@@ -273,6 +278,7 @@ pub fn with_table(queue: [Load], cooling: CoolingTable) -> List<Load> {
     batch = load.batch.with_table(cooling) else fail TooThick {}
     prove batch.hours() == cycle_under(cooling, load.batch)
     loads.push(Load(batch, loads.last()?.ends else load.starts))
+    loads[i].check_promises(load.ends)
   }
 
   loads

@@ -71,3 +71,11 @@ test "a piece can be withdrawn from a queue that has a gap in it" {
   queue = queue_of([batch(10, [piece("a", 4, 14)])]) + [held_up]
   expect withdraw(queue, "a", Person { id: "ann", is_manager: false })[1].starts == hour(12)
 }
+
+test "a queue that's late takes a piece that delays nobody, and lets any piece go" {
+  queue = queue_of([batch(10, [piece("a", 4, 5), piece("b", 2, 5)]), batch(12, [piece("c", 4, 5)])])
+  expect book_bowl(queue, 4)[0].batch.pieces[2].promised == hour(20)
+  expect book_bowl(queue, 5) fails Late(late) and late.planned == hour(10)
+  expect with_table(queue, hour_per_mm()) == queue
+  expect withdraw(queue, "a", Person { id: "ann", is_manager: false })[1].ends == hour(16)
+}

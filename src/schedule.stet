@@ -215,7 +215,6 @@ pub fn State.withdraw(edit self, id: Str, piece: Str, person: Person, now: Momen
       == pieces_of_others((old @loads).row(id), person.id)
 
   // **Nothing stops the owner or the manager,** and no promise is ever in the way.
-  claim if (old self).runs_in_turn() { never fails Late(_) }
   claim if (old self).runs_in_turn()
       and (old @loads).row(id) is some(was)
       and was.batch.pieces.any(it => it.id == piece)

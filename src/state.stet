@@ -148,11 +148,18 @@ pub State is saved_state.Stored {
     kept_pieces = tx.keeps_rule("a piece stays as it was booked until it's withdrawn", none_lost)
     proved require kept_pieces
 
+    none_later = loads.all_changes(before.loads, (_, was, now) => {
+      now is not some(load) or harms_no_promise(was, load)
+    })
+
+    tx.guard_rule("only a report makes a piece late, or later", none_later)
+
     // These are about loads that the change didn't read, so they rest on invariants.stet. The guard
     // on neighbors has no line, since a proof can't follow its walk. `runs_in_turn` says more.
     if not tx.skips_proof {
       proved require if before.runs_in_turn() { after.runs_in_turn() }
       proved require if before.runs_in_turn() { only_waiting }
+      proved require if before.runs_in_turn() { none_later }
       proved require if before.runs_in_turn() and before.has_no_gaps() { after.has_no_gaps() }
 
       spec was_in_order = before.runs_in_turn() and before.is_up_to_date(tx.now)
@@ -214,6 +221,15 @@ fn keeps_promises(before: Load?, after: Load?) -> Bool {
   (some(was), some(now)) = (before, after) else return true
   promises = Map.of(was.batch.pieces, piece => (piece.id[..], piece.promised))
   now.batch.pieces.all(piece => promises.get(piece.id) is not some(it) or it == piece.promised)
+}
+
+// Whether each piece is in time, or was here already and is no later. `keeps_pieces` ensures that
+// new pieces come after the old ones.
+fn harms_no_promise(before: Load?, after: Load) -> Bool {
+  every i, piece in after.batch.pieces {
+    after.ends <= piece.promised
+      or (before is some(was) and i < was.batch.pieces.size and after.ends <= was.ends)
+  }
 }
 
 fn pieces_of_others(load: Load?, member: Str) -> List<Piece> {

@@ -159,3 +159,19 @@ test "only a booked piece's hours can change" {
     expect refill("manager", [changed], each(none, some("vase"))) == stays_booked
   }
 }
+
+const no_later = "only a report makes a piece late, or later"
+
+test "only a report makes a piece late, or later" {
+  (promised, hours, is_allowed) = each((15, 5, true), (15, 6, false), (9, 4, true), (9, 5, false))
+  var before = with_load(10)
+  vase = piece("vase", 4, promised)
+  before.loads.put("a", load_at(10, [vase]))
+  bowl = piece("bowl", hours, 99)
+  broken = broken_rule(before, "manager", state => state.loads.put("a", load_at(10, [vase, bowl])))
+  expect if is_allowed { broken is none } else { broken == no_later }
+}
+
+test "a new piece is never late" {
+  expect refill("ann", [piece("vase", 4, 99), piece("bowl", 4, 13)]) == no_later
+}
