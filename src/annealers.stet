@@ -15,24 +15,42 @@ pub fn add_routes(edit router: http.Router<Text>) {
 
 const max_annealers = 100
 
-data AnnealerView is Json { id: Text, name: Text, capacity_cm2: Int, slack_hours: Int }
+pub data AnnealerView {
+  id: Text,
+  name: Text,
+  capacity_cm2: Int,
+  slack_hours: Int,
+  held_until: Moment?,
+}
+
+pub AnnealerView is Json { writes_null = true }
 data AnnealerList is Json { annealers: List<AnnealerView> }
 
-fn view(id: Str, annealer: Annealer) -> AnnealerView {
-  Annealer { name, capacity_cm2, slack_hours } = annealer
-  AnnealerView { id, name, capacity_cm2, slack_hours }
+pub fn view(id: Str, annealer: Annealer, now: Moment) -> AnnealerView {
+  Annealer { name, capacity_cm2, slack_hours, held_until } = annealer
+  is_held = held_until is some(until) and now < until
+  AnnealerView {
+    id,
+    name,
+    capacity_cm2,
+    slack_hours,
+    held_until: if is_held { held_until } else { none },
+  }
 }
 
 fn list(_: SignedIn<Text>, request: Request) -> AnnealerList {
+  now = Clock.now()
   database.read(request, state => {
-    AnnealerList { annealers: state.annealers.all().to_list().map(((id, row)) => view(id, row)) }
+    AnnealerList {
+      annealers: state.annealers.all().to_list().map(((id, row)) => view(id, row, now)),
+    }
   })
 }
 
 data NewAnnealer is Json { name: Name, capacity_cm2: Area, slack_hours: SlackHours = 6 }
 
-fn NewAnnealer.row(self) -> Annealer {
-  Annealer { name: @name, capacity_cm2: @capacity_cm2, slack_hours: @slack_hours }
+fn NewAnnealer.row(self, held_until: Moment?) -> Annealer {
+  Annealer { name: @name, capacity_cm2: @capacity_cm2, slack_hours: @slack_hours, held_until }
 }
 
 fn create(manager: Manager, request: Request, new: NewAnnealer) -> Response {
@@ -41,21 +59,23 @@ fn create(manager: Manager, request: Request, new: NewAnnealer) -> Response {
       fail error.conflict("a studio has at most {max_annealers} annealers", code: "too_many")
     }
 
-    id = tx.new_id()
-    state.annealers.insert(id, new.row())
-    Created(view(id, new.row())).respond()
+    (id, annealer) = (tx.new_id(), new.row(none))
+    state.annealers.insert(id, annealer)
+    Created(view(id, annealer, tx.now)).respond()
   })
 }
 
 // A load keeps the capacity that it was scheduled with, so that can't change while one is waiting.
 fn correct(manager: Manager, request: Request, id: Str, new: NewAnnealer) -> Response {
   database.write(request, manager, (state, tx) => {
-    is_resized = error.found(state.annealers.get(id)).capacity_cm2 != new.capacity_cm2
+    was = error.found(state.annealers.get(id))
+    is_resized = was.capacity_cm2 != new.capacity_cm2
     if is_resized and state.next_load(id, tx.now) is not none {
       fail error.conflict("the capacity can't change while loads are waiting", code: "has_loads")
     }
 
-    state.annealers.put(id, new.row())
-    http.json_of(200, view(id, new.row()))
+    annealer = new.row(was.held_until)
+    state.annealers.put(id, annealer)
+    http.json_of(200, view(id, annealer, tx.now))
   })
 }

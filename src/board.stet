@@ -59,16 +59,20 @@ fn list(_: SignedIn<Text>, request: Request) -> LoadList {
   })
 }
 
+pub fn check_upcoming(field: Literal, time: Moment, now: Moment) {
+  error.check(
+    now < time <= now + max_days_ahead * 24h,
+    "{field} must be in the future, and within {max_days_ahead} days",
+  )
+}
+
 data NewLoad is Json { annealer: Text, planned_start: Moment }
 
 // A new load is empty and takes no time, so it moves no other load.
 fn create(manager: Manager, request: Request, new: NewLoad) -> Response {
   database.write(request, manager, (state, tx) => {
     annealer = error.check_field("annealer", state.annealers.get(new.annealer), "isn't known")
-    error.check(
-      tx.now < new.planned_start <= tx.now + max_days_ahead * 24h,
-      "planned_start must be in the future, and within {max_days_ahead} days",
-    )
+    check_upcoming("planned_start", new.planned_start, tx.now)
 
     place = (new.annealer, new.planned_start)
     if state.loads.find(it => it.place, place) is not none {
@@ -80,9 +84,18 @@ fn create(manager: Manager, request: Request, new: NewLoad) -> Response {
       fail error.conflict("the board holds at most {max_unfinished_loads} loads", code: "too_many")
     }
 
-    earlier = slots.filter(it => it.annealer == new.annealer and it.planned < new.planned_start)
-    free_at = earlier.max_by(it => it.ends)?.ends else tx.now
-    load = Load(Batch(new.annealer, annealer.capacity_cm2, new.planned_start), free_at)
+    batch = Batch(new.annealer, annealer.capacity_cm2, new.planned_start, annealer.held_until)
+    load = Load(batch, state.free_at(new.annealer, new.planned_start, tx.now))
+
+    // A load that had started misses a hold, and is waiting again if the clock is set back.
+    if slots.any(
+      it => it.annealer == new.annealer
+        and new.planned_start < it.planned
+        and it.starts < load.starts
+    ) {
+      fail error.conflict("a later load missed the annealer's hold, so send the hold again")
+    }
+
     id = tx.new_id()
     state.loads.insert(id, load)
     Created(view(id, load, tx.now)).respond()

@@ -15,8 +15,9 @@ spec fn State.runs_in_turn(self) -> Bool {
   }
 }
 
-// **No needless wait.** A load starts when it was planned to, or just as an earlier one ends. So a
-// booking that keeps its load's start gives up no time that could have saved a promise.
+// **No needless wait.** A load starts when it was planned to, or just as its hold or an earlier
+// load ends. So a booking that keeps its load's start gives up no time that could have saved a
+// promise.
 spec fn State.has_no_gaps(self) -> Bool {
   every id: Text {
     if @loads.row(id) is some(load) { @starts_promptly(load) }
@@ -24,23 +25,50 @@ spec fn State.has_no_gaps(self) -> Bool {
 }
 
 spec fn State.starts_promptly(self, load: Load) -> Bool {
-  load.starts == load.batch.planned or any id: Text { @holds_up(id, load) }
+  waits_for_no_load(load) or any id: Text { @holds_up(id, load) }
+}
+
+spec fn waits_for_no_load(load: Load) -> Bool {
+  load.starts == load.batch.planned or load.batch.held_until == load.starts
 }
 
 spec fn State.holds_up(self, id: Text, load: Load) -> Bool {
-  @loads.row(id) is some(earlier)
-    and earlier.batch.annealer == load.batch.annealer
-    and earlier.batch.planned < load.batch.planned
-    and earlier.ends == load.starts
+  @ends_ahead(id, load.batch.annealer, load.batch.planned, load.starts)
 }
 
-// **Nothing cracks, and it all fits.** Each waiting load goes by the table in force, and has its
-// annealer's capacity. Load and Batch then claim that it runs for those hours and fits that shelf.
+// Whether the load with this id is ahead of that place in the annealer, and ends at that time.
+spec fn State.ends_ahead(self, id: Text, annealer: Text, planned: Moment, time: Moment) -> Bool {
+  @loads.row(id) is some(earlier)
+    and earlier.batch.annealer == annealer
+    and earlier.batch.planned < planned
+    and earlier.ends == time
+}
+
+// Whether every load ahead of that place in the annealer has ended by that time.
+spec fn State.is_free_by(self, annealer: Text, planned: Moment, time: Moment) -> Bool {
+  every id: Text {
+    if @loads.row(id) is some(load)
+        and load.batch.annealer == annealer
+        and load.batch.planned < planned {
+      load.ends <= time
+    }
+  }
+}
+
+spec fn State.is_free_for(self, load: Load) -> Bool {
+  @is_free_by(load.batch.annealer, load.batch.planned, load.starts)
+}
+
+// **Nothing cracks, it all fits, and holds are kept.** Each waiting load goes by the table in
+// force, and has its annealer's capacity and hold. Load and Batch then claim that it runs for those
+// hours, fits that shelf and waits for that hold.
 spec fn State.is_up_to_date(self, now: Moment) -> Bool {
   every id: Text {
     if @loads.row(id) is some(load) and now < load.starts {
       goes_by(@cooling, load)
-        and @annealers.row(load.batch.annealer)?.capacity_cm2 == load.batch.capacity_cm2
+        and @annealers.row(load.batch.annealer) is some(annealer)
+        and annealer.capacity_cm2 == load.batch.capacity_cm2
+        and annealer.held_until == load.batch.held_until
     }
   }
 }
@@ -80,12 +108,11 @@ spec fn State.only_changes_waiting(self, before: State, now: Moment) -> Bool {
   }
 }
 
-// Whether the same loads start when they did, and then run back to back.
+// Whether these are the same loads, and run back to back.
 spec fn is_retimed(was: [Load], now: [Load]) -> Bool {
   now.size == was.size > 0
-    and now[0].starts == was[0].starts
     and queue.is_back_to_back(now)
-    and every i in 0..was.size { now[i].batch.has_place_of(was[i].batch) }
+    and every i in 0..was.size { now[i].batch.has_slot_of(was[i].batch) }
 }
 
 // Whether no load in the annealer after the first of these is left out.
@@ -109,10 +136,10 @@ proof fn in_turn_pairwise(loads: [Load]) {
 
 proof fn retiming_keeps_turns(before: State, after: State, ids: [Text], was: [Load], now: [Load]) {
   require before.runs_in_turn() and before.has_whole_queue(ids, was)
-  require is_retimed(was, now) and after.has_saved(before, ids, now)
+  require is_retimed(was, now) and after.has_saved(before, ids, now) and before.is_free_for(now[0])
   claim after.runs_in_turn()
   claim every i in 0..was.size {
-    was[0].starts <= was[i].starts and was[0].starts <= now[i].starts
+    was[0].starts <= was[i].starts and now[0].starts <= now[i].starts
   }
 
   in_turn_pairwise(now)
@@ -120,7 +147,7 @@ proof fn retiming_keeps_turns(before: State, after: State, ids: [Text], was: [Lo
     if not ids.has(id)
         and after.loads.row(id) is some(load)
         and load.batch.annealer == was[0].batch.annealer {
-      load.batch.planned < was[0].batch.planned and load.ends <= was[0].starts
+      load.batch.planned < was[0].batch.planned and load.ends <= now[0].starts
     }
   }
 }
@@ -134,11 +161,12 @@ proof fn retiming_leaves_no_gaps(
 ) {
   require before.has_no_gaps() and before.has_whole_queue(ids, was)
   require is_retimed(was, now) and after.has_saved(before, ids, now)
+  require before.starts_promptly(now[0])
   claim after.has_no_gaps()
 
   // What holds up a load in the queue is the one before it.
   prove every i in 1..ids.size {
-    now[i].starts == now[i].batch.planned or after.holds_up(ids[i - 1], now[i])
+    waits_for_no_load(now[i]) or after.holds_up(ids[i - 1], now[i])
   }
 
   prove every i in 0..ids.size { after.starts_promptly(now[i]) }

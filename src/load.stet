@@ -20,18 +20,31 @@ pub data Piece {
 }
 
 // What goes into an annealer together, before its times are worked out. `planned` is when the
-// manager wants it to start.
+// manager wants it to start, and `held_until` is its annealer's hold, for as long as it's waiting.
 pub type Batch {
   pub readonly annealer: Text,
   pub readonly capacity_cm2: Area,
   pub readonly planned: Moment,
   pub readonly pieces: List<Piece>,
+  pub readonly held_until: Moment? = none,
 }
   // **It fits.** The pieces never take more shelf than the annealer has.
   claim @pieces.sum(piece => piece.area_cm2) <= @capacity_cm2
 
-pub fn Batch.new(annealer: Str, capacity_cm2: Area, planned: Moment) -> Batch {
-  Batch { annealer, capacity_cm2, planned, pieces: [] }
+pub fn Batch.new(
+  annealer: Str,
+  capacity_cm2: Area,
+  planned: Moment,
+  held_until: Moment? = none,
+) -> Batch {
+  Batch { annealer, capacity_cm2, planned, pieces: [], held_until }
+}
+
+pub fn Batch.with_hold(self, held_until: Moment?) -> Batch { Batch { ..self, held_until } }
+
+// Returns the soonest that it may start, in an annealer that's free at that time.
+pub fn Batch.start_from(self, free_at: Moment) -> Moment {
+  max(max(@planned, free_at), @held_until else free_at)
 }
 
 pub fn Batch.free_cm2(self) -> Int { @capacity_cm2 - @pieces.sum(piece => piece.area_cm2) }
@@ -74,6 +87,11 @@ pub fn Batch.with_table(self, cooling: CoolingTable) -> Batch? {
 
 // Whether only their pieces may differ.
 pub spec fn Batch.has_place_of(self, other: Batch) -> Bool {
+  @has_slot_of(other) and @held_until == other.held_until
+}
+
+// Whether only their pieces and their delays may differ.
+pub spec fn Batch.has_slot_of(self, other: Batch) -> Bool {
   (@annealer, @capacity_cm2, @planned) == (other.annealer, other.capacity_cm2, other.planned)
 }
 
@@ -91,6 +109,9 @@ pub type Load { pub readonly batch: Batch, pub readonly starts: Moment, pub read
 
   // It never starts before the time that the manager gave, or runs for longer than it has to.
   claim @batch.planned <= @starts and @ends == @starts + @batch.hours() * 1h
+
+  // It never starts during its hold.
+  claim if @batch.held_until is some(until) { until <= @starts }
 
 pub Load is store.Row
 pub Batch is store.Row
@@ -115,17 +136,16 @@ pub spec fn Batch.can_wait(self, ready: Moment, ends: Moment) -> Bool {
   every piece in @pieces { piece.can_wait(ready, ends) }
 }
 
-// Runs the batch at its planned time, or when the annealer is free if that's later.
+// Runs the batch as soon as it may start.
 pub fn Load.new(take batch: Batch, free_at: Moment) -> Load {
-  starts = max(batch.planned, free_at)
+  starts = batch.start_from(free_at)
   ends = starts + batch.hours() * 1h
   Load { batch, starts, ends }
 }
 
 pub fn Load.is_late_for(self, piece: Piece) -> Bool { piece.promised < @ends }
 
-// Fails with Late if the load ends after both `ready`, when it ended before a change, and a
-// promise.
+// Fails with Late if the load ends after both a promise and `ready`, its end before the change.
 pub fn Load.check_promises(self, ready: Moment) {
   claim succeeds == @batch.can_wait(ready, @ends)
   claim if fails Late(late) { ready < @ends and late.describes(@batch, @ends) }

@@ -9,6 +9,7 @@ import ./access
 import ./annealers
 import ./board
 import ./cooling_routes
+import ./delays
 import ./members
 import ./pieces
 import ./privacy
@@ -24,6 +25,7 @@ fn add_routes(edit router: http.Router<Text>) {
   // which is too near the default limit.
   router.with(http.Options { cpu: 5s }, group => {
     cooling_routes.add_routes(edit group)
+    delays.add_routes(edit group)
     pieces.add_routes(edit group)
   })
 }

@@ -1,15 +1,15 @@
 // How a change to one load moves those behind it. A queue is some waiting load and all the later
-// ones in its annealer, in order. Nothing here moves the start of the first.
+// ones in its annealer, in order. Only a hold moves the start of the first.
 //
 // A change harms a promise if a piece would be ready after both that and its present ready time.
 import ./access { Person }
 import ./cooling { CoolingTable, Millimeters }
 import ./load { Area, Batch, Late, Load, Name, Piece }
 
-// Each load starts as soon as it may: at its planned time, or when the one before it ends.
+// Each load starts as soon as it may: at its planned time, or as its hold or the one before ends.
 pub spec fn is_back_to_back(loads: [Load]) -> Bool {
   every i in 1..loads.size {
-    loads[i].starts == max(loads[i].batch.planned, loads[i - 1].ends)
+    loads[i].starts == loads[i].batch.start_from(loads[i - 1].ends)
   }
 }
 
@@ -20,7 +20,7 @@ pub spec fn is_in_turn(loads: [Load]) -> Bool {
 
 // Whether the load harms no promise if it's given the annealer at `from`, and is out by `until`.
 spec fn fits_between(load: Load, from: Moment, until: Moment) -> Bool {
-  ends = max(load.batch.planned, from) + load.batch.hours() * 1h
+  ends = load.batch.start_from(from) + load.batch.hours() * 1h
   ends <= until and load.batch.can_wait(load.ends, ends)
 }
 
@@ -46,7 +46,7 @@ pub spec fn end_after_delay(queue: [Load], first_hours: Int, index: Int) -> Mome
 
   if index == 0 { return queue[0].starts + first_hours * 1h }
   batch = queue[index].batch
-  max(batch.planned, end_after_delay(queue, first_hours, index - 1)) + batch.hours() * 1h
+  batch.start_from(end_after_delay(queue, first_hours, index - 1)) + batch.hours() * 1h
 }
 
 // Whether no load from `low` and before `high` would harm a promise.
@@ -209,7 +209,7 @@ pub fn withdraw(queue: [Load], id: Str, person: Person) -> List<Load> {
 // each load were given the annealer until its own handover.
 spec fn suits_table(queue: [Load], cooling: CoolingTable, handovers: [Moment]) -> Bool {
   handovers.size == queue.size and every i, load in queue {
-    starts = if i == 0 { load.starts } else { max(load.batch.planned, handovers[i - 1]) }
+    starts = if i == 0 { load.starts } else { load.batch.start_from(handovers[i - 1]) }
     starts <= handovers[i] and every piece in load.batch.pieces {
       cooling.hours_for(piece.thickness_mm) is some(hours)
         and starts + hours * 1h <= handovers[i]
@@ -229,7 +229,7 @@ spec fn end_under(cooling: CoolingTable, queue: [Load], index: Int) -> Moment {
 
   batch = queue[index].batch
   free_at = if index == 0 { queue[0].starts } else { end_under(cooling, queue, index - 1) }
-  max(batch.planned, free_at) + cycle_under(cooling, batch) * 1h
+  batch.start_from(free_at) + cycle_under(cooling, batch) * 1h
 }
 
 // Returns the queue as it runs under a new table. Fails with TooThick or Late.
@@ -279,6 +279,24 @@ pub fn with_table(queue: [Load], cooling: CoolingTable) -> List<Load> {
     prove batch.hours() == cycle_under(cooling, load.batch)
     loads.push(Load(batch, loads.last()?.ends else load.starts))
     loads[i].check_promises(load.ends)
+  }
+
+  loads
+}
+
+// Returns the loads as they run under that hold, in an annealer that's free at `free_at`.
+pub fn with_hold(queue: [Load], held_until: Moment?, free_at: Moment) -> List<Load> {
+  claim result.size == queue.size and is_back_to_back(result)
+  claim every i, load in result { load.batch == queue[i].batch.with_hold(held_until) }
+  claim queue.is_empty() or result[0].starts == result[0].batch.start_from(free_at)
+
+  var loads = List<Load>()
+  for i, load in queue {
+    invariant loads.size == i and is_back_to_back(loads)
+    invariant every j in 0..i { loads[j].batch == queue[j].batch.with_hold(held_until) }
+    invariant i == 0 or loads[0].starts == loads[0].batch.start_from(free_at)
+
+    loads.push(Load(load.batch.with_hold(held_until), loads.last()?.ends else free_at))
   }
 
   loads

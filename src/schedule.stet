@@ -59,6 +59,15 @@ pub fn State.next_load(self, annealer: Str, now: Moment) -> Text? {
   waiting.min_by(slot => slot.planned)?.id
 }
 
+// Returns when the annealer is free for a load that's planned for that time, which may be now.
+pub fn State.free_at(self, annealer: Str, planned: Moment, now: Moment) -> Moment {
+  claim now <= result and @is_free_by(annealer, planned, result)
+  claim result == now or any id: Text { @ends_ahead(id, annealer, planned, result) }
+
+  earlier = @slots(now).filter(slot => slot.annealer == annealer and slot.planned < planned)
+  earlier.max_by(slot => slot.ends)?.ends else now
+}
+
 spec fn is_at_or_behind(load: Load, first: Load) -> Bool {
   load.batch.annealer == first.batch.annealer and first.batch.planned <= load.batch.planned
 }
@@ -137,12 +146,14 @@ spec fn State.only_moves_others(self, before: State, id: Text) -> Bool {
 // Saves those of a queue's loads that have changed.
 fn State.save_queue(edit self, ids: [Text], was: [Load], now: [Load]) {
   proved require @has_queue(ids, was) and is_retimed(was, now)
-  proved require if @runs_in_turn() { @has_whole_queue(ids, was) }
+  proved require if @runs_in_turn() { @has_whole_queue(ids, was) and @is_free_for(now[0]) }
+
   claim @differs_only_in_loads(old self) and @has_saved(old self, ids, now)
-  claim if (old self).runs_in_turn() and (old self).has_no_gaps() { @has_no_gaps() }
+  spec was_prompt = (old self).has_no_gaps() and (old self).starts_promptly(now[0])
+  claim if (old self).runs_in_turn() and was_prompt { @has_no_gaps() }
   claim if (old self).runs_in_turn() {
     @runs_in_turn() and every time: Moment {
-      if time < was[0].starts { @only_changes_waiting(old self, time) }
+      if time < was[0].starts and time < now[0].starts { @only_changes_waiting(old self, time) }
     }
   }
 
@@ -152,7 +163,7 @@ fn State.save_queue(edit self, ids: [Text], was: [Load], now: [Load]) {
 
   prove @has_saved(old self, ids, now)
   proof if (old self).runs_in_turn() { retiming_keeps_turns(old self, self, ids, was, now) }
-  proof if (old self).runs_in_turn() and (old self).has_no_gaps() {
+  proof if (old self).runs_in_turn() and was_prompt {
     retiming_leaves_no_gaps(old self, self, ids, was, now)
   }
 }

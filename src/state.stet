@@ -1,5 +1,5 @@
 // The stored data, and the rules that every change to it has to pass.
-part invariants, schedule
+part invariants, reports, schedule
 
 import error
 import server/saved_state { Tx }
@@ -15,7 +15,13 @@ pub const manager_role = 1
 pub type SlackHours = Int where 0 <= it <= 720
 
 // A promise is the end of the load, as it stands at the booking, plus `slack_hours`.
-pub data Annealer { name: Name, capacity_cm2: Area, slack_hours: SlackHours }
+// `held_until` is the last hold that was reported, which may be over.
+pub data Annealer {
+  name: Name,
+  capacity_cm2: Area,
+  slack_hours: SlackHours,
+  held_until: Moment? = none,
+}
 
 // A member whose token was revoked keeps their row, since their pieces still name them.
 pub data Member { name: Name, token_hash: Text? }
@@ -63,6 +69,9 @@ pub type State {
 
   // The id of the piece that was withdrawn last. It tells the rules which piece is meant to go.
   last_withdrawn: Text? = none,
+
+  // How many delays have been reported. It tells the rules which changes may make a piece late.
+  reports: Int = 0,
 }
 
 pub State is store.Tables
@@ -85,12 +94,14 @@ pub State is saved_state.Stored {
 
   fn rules(before: State, after: State, edit tx: Tx) {
     // A new table won't compile until it's listed here.
-    State { annealers, members, cooling, loads, last_withdrawn } = after
+    State { annealers, members, cooling, loads, last_withdrawn, reports } = after
+    is_report = reports != before.reports
 
     same_setup = annealers.all_changes(before.annealers, (_, _, _) => false)
       and members.all_changes(before.members, (_, _, _) => false)
       and cooling.rows == before.cooling.rows
       and loads.all_changes(before.loads, (_, was, now) => is_same_slot(was, now))
+      and not is_report
     kept_setup =
       tx.keeps_rule("only the manager sets up the studio", tx.role >= manager_role or same_setup)
     proved require kept_setup
@@ -148,7 +159,7 @@ pub State is saved_state.Stored {
     kept_pieces = tx.keeps_rule("a piece stays as it was booked until it's withdrawn", none_lost)
     proved require kept_pieces
 
-    none_later = loads.all_changes(before.loads, (_, was, now) => {
+    none_later = is_report or loads.all_changes(before.loads, (_, was, now) => {
       now is not some(load) or harms_no_promise(was, load)
     })
 
@@ -193,6 +204,7 @@ fn is_same_slot(before: Load?, after: Load?) -> Bool {
     and was.batch.annealer == now.batch.annealer
     and was.batch.planned == now.batch.planned
     and was.batch.capacity_cm2 == now.batch.capacity_cm2
+    and was.batch.held_until == now.batch.held_until
 }
 
 fn State.is_clear_of_neighbors(self, load: Load) -> Bool {

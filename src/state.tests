@@ -175,3 +175,13 @@ test "only a report makes a piece late, or later" {
 test "a new piece is never late" {
   expect refill("ann", [piece("vase", 4, 99), piece("bowl", 4, 13)]) == no_later
 }
+
+test "only the manager reports a delay, which may make a piece late" {
+  rule = "only the manager sets up the studio"
+  (user, expected) = each(("manager", none), ("ann", some(rule)))
+  expect broken_rule(with_load(10), user, state => { _ = state.hold("kiln", hour(200), hour(0)) })
+    == expected
+
+  held = Load(batch(10, [piece("vase", 4, 99)]).with_hold(hour(11)), hour(0))
+  expect broken_rule(with_load(10), user, state => state.loads.put("a", held)) == expected
+}

@@ -64,3 +64,9 @@ pub fn add_piece(member: TestClient, load: Str, thickness_mm: Int, area_cm2: Int
 pub fn path_of(piece: Reply) -> Text {
   "/loads/{piece.text_at("load")}/pieces/{piece.text_at("id")}"
 }
+
+pub fn until(hour: Int) -> Text { json.object().put("until", "{at(hour)}").finish() }
+
+pub fn hold(annealer: Str, hour: Int) -> Reply {
+  manager().put("/annealers/{annealer}/hold", until(hour))
+}
