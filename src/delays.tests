@@ -116,3 +116,98 @@ test "after the clock is set back, a load that missed a hold takes it when it's 
     expect schedule(it.k, 7).status() == 201
   })
 }
+
+test "an overrun delays the loads behind, and a correction puts them back" {
+  with_sample(it => {
+    move_clock(3h)
+    before = manager().get("/loads").body
+    expect studio.overrun(it.b, 19).text_at("error") == "not_started"
+    just_short = json.object().put("until", "{at(12) - 1m}").finish()
+    expect manager().put("/loads/{it.a}/overrun", just_short).text_at("error") == "too_short"
+
+    reported = studio.overrun(it.a, 19)
+    expect reported.status() == 200 and reported.text_at("status") == "cooling"
+    expect reported.int_at("cycle_hours") == 4 and reported.int_at("late_count") == 1
+    kill()
+    start([])
+    expect_run(it.a, 8, 19)
+    expect_run(it.b, 19, 23)
+    expect shown(it.b, "late_count") == "1"
+
+    expect studio.overrun(it.a, 12).status() == 200
+    expect manager().get("/loads").body == before
+  })
+}
+
+test "an overrun needs the manager, a load and a time in the next ten years" {
+  with_sample(it => {
+    move_clock(3h)
+    for hour in [9, 10 + 3_650 * 24] { expect studio.overrun(it.a, hour).status() == 400 }
+    expect it.ann.put("/loads/{it.a}/overrun", until(15)).status() == 403
+    expect studio.overrun("nowhere", 15).status() == 404
+  })
+}
+
+test "a load that was called done can overrun, unless a later one has started" {
+  with_sample(it => {
+    move_clock(390m)
+    expect studio.overrun(it.a, 14).text_at("error") == "too_late"
+    move_clock(270m)
+    expect shown(it.b, "status") is none
+    expect studio.overrun(it.a, 23).text_at("error") == "too_late"
+
+    expect studio.overrun(it.b, 23).status() == 200
+    expect shown(it.b, "status") == "cooling"
+    mine = it.bo.get("/pieces")
+    expect mine.text_at("pieces.0.status") == "cooling" and mine.json_at("pieces.0.late") == "true"
+    expect mine.text_at("pieces.0.expected_ready") == "{at(23)}"
+  })
+}
+
+test "a load that lapsed can't overrun, and nor can the one before it" {
+  with_sample(it => {
+    empty = studio.add_load(it.k, 13)
+    move_clock(10h)
+    for load in [empty, it.b] {
+      expect studio.overrun(load, 23).text_at("error") == "too_late"
+    }
+  })
+}
+
+test "a load waits for both a hold and an overrun, whichever is corrected" {
+  with_sample(it => {
+    move_clock(3h)
+    expect studio.hold(it.k, 15).status() == 200 and studio.overrun(it.a, 19).status() == 200
+    expect studio.hold(it.k, 14).status() == 200
+    expect_run(it.b, 19, 23)
+    expect studio.overrun(it.a, 13).status() == 200
+    expect_run(it.b, 14, 18)
+  })
+}
+
+test "neither a full board nor a new table or capacity refuses an overrun" {
+  with_sample(it => {
+    move_clock(11h)
+    expect supply_table([(3, 40)]).status() == 200
+    expect manager().put("/annealers/{it.k}", `{"name":"Kay","capacity_cm2":1}`).status() == 200
+    for hour in 100..600 { _ = studio.add_load(it.j, hour) }
+    expect studio.overrun(it.b, 23).int_at("cycle_hours") == 4
+    expect studio.overrun(it.b, 18).status() == 200
+    expect manager().get("/loads").int_at("loads.size") == 501
+  })
+}
+
+test "after the clock is set back, a load keeps its overrun unless it's emptied" {
+  with_sample(it => {
+    move_clock(3h)
+    expect studio.overrun(it.a, 19).status() == 200
+    move_clock(-3h)
+    cup = add_piece(it.ann, it.a, 12)
+    expect cup.text_at("promised_pickup") == "{at(25)}"
+    expect supply_table([(6, 4), (12, 8)]).status() == 200
+    expect_run(it.a, 8, 19)
+
+    for piece in [it.vase, cup] { expect it.ann.delete(path_of(piece)).status() == 204 }
+    expect_run(it.b, 12, 16)
+  })
+}

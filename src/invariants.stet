@@ -99,13 +99,15 @@ spec fn State.has_applied(self, cooling: CoolingTable, annealer: Text, now: Mome
 
 // Whether each load that's different was waiting, and still is.
 spec fn State.only_changes_waiting(self, before: State, now: Moment) -> Bool {
-  every id: Text {
-    @loads.row(id) == before.loads.row(id)
-      or (before.loads.row(id) is some(was)
-        and now < was.starts
-        and @loads.row(id) is some(load)
-        and now < load.starts)
-  }
+  every id: Text { @is_same_or_waiting(before, id, now) }
+}
+
+spec fn State.is_same_or_waiting(self, before: State, id: Text, now: Moment) -> Bool {
+  @loads.row(id) == before.loads.row(id)
+    or (before.loads.row(id) is some(was)
+      and now < was.starts
+      and @loads.row(id) is some(load)
+      and now < load.starts)
 }
 
 // Whether these are the same loads, and run back to back.

@@ -20,13 +20,14 @@ pub data Piece {
 }
 
 // What goes into an annealer together, before its times are worked out. `planned` is when the
-// manager wants it to start, and `held_until` is its annealer's hold, for as long as it's waiting.
+// manager wants it to start.
 pub type Batch {
   pub readonly annealer: Text,
   pub readonly capacity_cm2: Area,
   pub readonly planned: Moment,
   pub readonly pieces: List<Piece>,
-  pub readonly held_until: Moment? = none,
+  pub readonly held_until: Moment? = none,  // its annealer's hold, for as long as it's waiting
+  pub readonly overrun: Moment? = none,  // the end that the manager reported, once it had started
 }
   // **It fits.** The pieces never take more shelf than the annealer has.
   claim @pieces.sum(piece => piece.area_cm2) <= @capacity_cm2
@@ -41,10 +42,18 @@ pub fn Batch.new(
 }
 
 pub fn Batch.with_hold(self, held_until: Moment?) -> Batch { Batch { ..self, held_until } }
+pub fn Batch.with_overrun(self, until: Moment) -> Batch { Batch { ..self, overrun: until } }
 
 // Returns the soonest that it may start, in an annealer that's free at that time.
 pub fn Batch.start_from(self, free_at: Moment) -> Moment {
   max(max(@planned, free_at), @held_until else free_at)
+}
+
+// Returns when it would end, given a start and a cycle. An empty batch takes no time, even if it
+// had overrun before the clock was set back.
+pub fn Batch.end_from(self, starts: Moment, hours: Int) -> Moment {
+  cooled = starts + hours * 1h
+  if hours > 0 and @overrun is some(until) { max(cooled, until) } else { cooled }
 }
 
 pub fn Batch.free_cm2(self) -> Int { @capacity_cm2 - @pieces.sum(piece => piece.area_cm2) }
@@ -87,7 +96,7 @@ pub fn Batch.with_table(self, cooling: CoolingTable) -> Batch? {
 
 // Whether only their pieces may differ.
 pub spec fn Batch.has_place_of(self, other: Batch) -> Bool {
-  @has_slot_of(other) and @held_until == other.held_until
+  @has_slot_of(other) and @held_until == other.held_until and @overrun == other.overrun
 }
 
 // Whether only their pieces and their delays may differ.
@@ -108,7 +117,7 @@ pub type Load { pub readonly batch: Batch, pub readonly starts: Moment, pub read
   claim every piece in @batch.pieces { @starts + piece.hours * 1h <= @ends }
 
   // It never starts before the time that the manager gave, or runs for longer than it has to.
-  claim @batch.planned <= @starts and @ends == @starts + @batch.hours() * 1h
+  claim @batch.planned <= @starts and @ends == @batch.end_from(@starts, @batch.hours())
 
   // It never starts during its hold.
   claim if @batch.held_until is some(until) { until <= @starts }
@@ -139,7 +148,7 @@ pub spec fn Batch.can_wait(self, ready: Moment, ends: Moment) -> Bool {
 // Runs the batch as soon as it may start.
 pub fn Load.new(take batch: Batch, free_at: Moment) -> Load {
   starts = batch.start_from(free_at)
-  ends = starts + batch.hours() * 1h
+  ends = batch.end_from(starts, batch.hours())
   Load { batch, starts, ends }
 }
 
@@ -165,7 +174,7 @@ pub fn Load.check_in_time_for(self, pieces: [Piece]) {
   }
 }
 
-// A load that's waiting is the only kind that can change.
+// A load that's waiting is the only kind whose start or pieces can change.
 pub type Status = waiting | cooling | done
 pub Status is json.Json
 

@@ -61,6 +61,7 @@ fn set_up_customer(name: Str) -> Customer {
       "PUT /cooling-table",
       "POST /loads",
       "DELETE /loads/:id",
+      "PUT /loads/:id/overrun",
     ],
     leavers: [(member, revoke)],
   }

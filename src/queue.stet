@@ -20,7 +20,7 @@ pub spec fn is_in_turn(loads: [Load]) -> Bool {
 
 // Whether the load harms no promise if it's given the annealer at `from`, and is out by `until`.
 spec fn fits_between(load: Load, from: Moment, until: Moment) -> Bool {
-  ends = load.batch.start_from(from) + load.batch.hours() * 1h
+  ends = load.batch.end_from(load.batch.start_from(from), load.batch.hours())
   ends <= until and load.batch.can_wait(load.ends, ends)
 }
 
@@ -44,9 +44,9 @@ spec fn only_moves_the_rest(before: [Load], after: [Load]) -> Bool {
 pub spec fn end_after_delay(queue: [Load], first_hours: Int, index: Int) -> Moment {
   require 0 <= index < queue.size
 
-  if index == 0 { return queue[0].starts + first_hours * 1h }
+  if index == 0 { return queue[0].batch.end_from(queue[0].starts, first_hours) }
   batch = queue[index].batch
-  batch.start_from(end_after_delay(queue, first_hours, index - 1)) + batch.hours() * 1h
+  batch.end_from(batch.start_from(end_after_delay(queue, first_hours, index - 1)), batch.hours())
 }
 
 // Whether no load from `low` and before `high` would harm a promise.
@@ -102,7 +102,7 @@ pub data NoRoom { free_cm2: Int }
 
 // Whether the load could run for at least that long, harm no promise and be out by `until`.
 spec fn could_run_for(load: Load, hours: Int, until: Moment) -> Bool {
-  ends = max(load.ends, load.starts + hours * 1h)
+  ends = max(load.ends, load.batch.end_from(load.starts, hours))
   ends <= until and load.batch.can_wait(load.ends, ends)
 }
 
@@ -157,7 +157,7 @@ pub fn book(queue: [Load], booking: Booking, cooling: CoolingTable, slack: Durat
   first = queue[0]
   Booking { id, owner, label, thickness_mm, area_cm2 } = booking
   hours = cooling.hours_for(thickness_mm) else fail TooThick {}
-  promised = first.starts + max(first.batch.hours(), hours) * 1h + slack
+  promised = first.batch.end_from(first.starts, max(first.batch.hours(), hours)) + slack
   piece = Piece { id, owner, label, thickness_mm, area_cm2, hours, promised }
   fuller = first.batch.with_piece(piece) else fail NoRoom { free_cm2: first.batch.free_cm2() }
   prove fuller.hours() == max(first.batch.hours(), hours)
@@ -212,7 +212,7 @@ spec fn suits_table(queue: [Load], cooling: CoolingTable, handovers: [Moment]) -
     starts = if i == 0 { load.starts } else { load.batch.start_from(handovers[i - 1]) }
     starts <= handovers[i] and every piece in load.batch.pieces {
       cooling.hours_for(piece.thickness_mm) is some(hours)
-        and starts + hours * 1h <= handovers[i]
+        and load.batch.end_from(starts, hours) <= handovers[i]
         and piece.can_wait(load.ends, handovers[i])
     }
   }
@@ -229,7 +229,7 @@ spec fn end_under(cooling: CoolingTable, queue: [Load], index: Int) -> Moment {
 
   batch = queue[index].batch
   free_at = if index == 0 { queue[0].starts } else { end_under(cooling, queue, index - 1) }
-  batch.start_from(free_at) + cycle_under(cooling, batch) * 1h
+  batch.end_from(batch.start_from(free_at), cycle_under(cooling, batch))
 }
 
 // Returns the queue as it runs under a new table. Fails with TooThick or Late.

@@ -50,3 +50,57 @@ fn State.hold_loads(edit self, annealer: Str, until: Moment, now: Moment) {
   free_at = @free_at(annealer, loads[0].batch.planned, now)
   @save_queue(ids, loads, queue.with_hold(loads, until, free_at))
 }
+
+// Whether a later load in the annealer has started or lapsed. If any has, so has the very next one.
+fn State.is_overtaken(self, load: Load, now: Moment) -> Bool {
+  claim if @runs_in_turn() {
+    result == any id: Text {
+      @loads.row(id) is some(later) and is_behind(later, load) and later.starts <= now
+    }
+  }
+
+  place = (load.batch.annealer, load.batch.planned)
+  next = @loads.all_by(it => it.place).under(place.0).after(place).keys().first() else return false
+  @loads.read(next, later => later.starts <= now) else panic("the id came from the store")
+}
+
+spec fn is_behind(later: Load, first: Load) -> Bool {
+  later.batch.annealer == first.batch.annealer and first.batch.planned < later.batch.planned
+}
+
+pub type BadOverrun = not_started | too_late | too_short
+
+// Makes a started load end at `until`, and returns it.
+pub fn State.overrun(edit self, id: Str, until: Moment, now: Moment) -> Load {
+  proved require now < until
+  claim if fails { identical(self, old self) }
+  claim if succeeds {
+    @loads.row(id) == result
+      and (old @loads).row(id) is some(was)
+      and (result.starts, result.ends) == (was.starts, until)
+      and result.batch == was.batch.with_overrun(until)
+  }
+
+  claim @differs_only_in_loads(State { ..old self, reports: @reports })
+  claim if succeeds { @reports != old @reports and @only_changes_times(old self) }
+  claim if (old self).runs_in_turn() {
+    @runs_in_turn()
+      and every other: Text { other == id or @is_same_or_waiting(old self, other, now) }
+  }
+
+  claim if (old self).runs_in_turn() and (old self).has_no_gaps() { @has_no_gaps() }
+  claim if (old self).runs_in_turn() and (old self).is_up_to_date(now) { @is_up_to_date(now) }
+
+  load = @loads.get(id) else panic("the caller has found it")
+  if now < load.starts { fail BadOverrun.not_started }
+  if load.batch.pieces.is_empty() or @is_overtaken(load, now) { fail BadOverrun.too_late }
+  if until < load.starts + load.batch.hours() * 1h { fail BadOverrun.too_short }
+
+  // The queue is read as it was when the load was last waiting.
+  (ids, loads) = @queue_from(id, load.starts - 1us)
+  annealer = @annealers.get(load.batch.annealer) else panic("annealers are never removed")
+  reported = Load(load.batch.with_overrun(until), load.starts)
+  @save_queue(ids, loads, [reported] + queue.with_hold(loads[1..], annealer.held_until, until))
+  @reports += 1
+  reported
+}

@@ -106,9 +106,11 @@ pub State is saved_state.Stored {
       tx.keeps_rule("only the manager sets up the studio", tx.role >= manager_role or same_setup)
     proved require kept_setup
 
-    only_waiting = loads.all_old_rows(before.loads, load => tx.now < load.starts)
-      and loads.all_new_values(before.loads, load => load.starts, starts => tx.now < starts)
-    tx.guard_rule("a load that has started never changes", only_waiting)
+    only_waiting = loads.all_changes(before.loads, (_, was, now) => {
+      was is not some(load) or tx.now < load.starts or (is_report and is_overrun(load, now, tx.now))
+    }) and loads.all_new_values(before.loads, load => load.starts, starts => tx.now < starts)
+
+    tx.guard_rule("a load that has started can only overrun", only_waiting)
 
     in_turn = loads.all_changes(before.loads, (_, _, now) => {
       now is not some(load) or after.is_clear_of_neighbors(load)
@@ -205,6 +207,15 @@ fn is_same_slot(before: Load?, after: Load?) -> Bool {
     and was.batch.planned == now.batch.planned
     and was.batch.capacity_cm2 == now.batch.capacity_cm2
     and was.batch.held_until == now.batch.held_until
+    and was.batch.overrun == now.batch.overrun
+}
+
+// Whether only the load's end has changed, to a time that's still to come.
+fn is_overrun(was: Load, after: Load?, now: Moment) -> Bool {
+  after is some(load)
+    and load.starts == was.starts
+    and now < load.ends
+    and load.batch == was.batch.with_overrun(load.ends)
 }
 
 fn State.is_clear_of_neighbors(self, load: Load) -> Bool {
@@ -218,7 +229,7 @@ fn has_full_cycle(load: Load, cooling: CoolingTable) -> Bool {
   claim if goes_by(cooling, load) { result }
 
   thickest = load.batch.pieces.max_by(piece => piece.thickness_mm) else return true
-  cooling.hours_for(thickest.thickness_mm) is some(hours) and load.starts + hours * 1h <= load.ends
+  cooling.hours_for(thickest.thickness_mm) is some(hours) and hours <= load.batch.hours()
 }
 
 // A load that missed a table may move or lose pieces if it runs for as long as it did, or else

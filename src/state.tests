@@ -52,8 +52,8 @@ fn remove_with_vase(edit state: State) {
   state.loads.remove("a")
 }
 
-test "a load that has started never changes" {
-  rule = "a load that has started never changes"
+test "a load that has started can't be added or removed" {
+  rule = "a load that has started can only overrun"
   expect broken_rule(with_load(1), "manager", remove_with_vase) is none
   expect broken_rule(with_load(0), "manager", remove_with_vase) == rule
   expect broken_rule(State {}, "manager", state => state.loads.put("a", load_at(0, []))) == rule
@@ -184,4 +184,25 @@ test "only the manager reports a delay, which may make a piece late" {
 
   held = Load(batch(10, [piece("vase", 4, 99)]).with_hold(hour(11)), hour(0))
   expect broken_rule(with_load(10), user, state => state.loads.put("a", held)) == expected
+}
+
+test "only a report changes a started load, and then only its end, to a time ahead" {
+  (vase, bowl) = (piece("vase", 4, 99), piece("bowl", 4, 99))
+  (changed, reports, is_allowed) = each(
+    (Load(batch(-9, [vase]).with_overrun(hour(1)), hour(-9)), 1, true),
+    (Load(batch(-9, [vase]).with_overrun(hour(1)), hour(-9)), 0, false),
+    (Load(batch(-9, [vase]).with_overrun(hour(0)), hour(-9)), 1, false),
+    (Load(batch(-9, [vase]).with_overrun(hour(9)), hour(1)), 1, false),
+    (Load(batch(-9, [vase, bowl]).with_overrun(hour(1)), hour(-9)), 1, false),
+  )
+  broken = broken_rule(with_load(-9), "manager", state => {
+    state.loads.put("a", changed)
+    state.reports = reports
+  })
+
+  expect if is_allowed {
+    broken is none
+  } else {
+    broken == "a load that has started can only overrun"
+  }
 }

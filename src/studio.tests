@@ -70,3 +70,7 @@ pub fn until(hour: Int) -> Text { json.object().put("until", "{at(hour)}").finis
 pub fn hold(annealer: Str, hour: Int) -> Reply {
   manager().put("/annealers/{annealer}/hold", until(hour))
 }
+
+pub fn overrun(load: Str, hour: Int) -> Reply {
+  manager().put("/loads/{load}/overrun", until(hour))
+}
