@@ -16,6 +16,16 @@ test "a hold delays the waiting loads, outlasts an edit and a crash, and can be 
       expect shown(it.a, "late_count") == "1" and shown(it.b, "late_count") == "1"
       expect it.ann.get("/pieces").json_at("pieces.0.late") == "true"
 
+      late = manager().get("/late-pieces")
+      expect late.int_at("pieces.size") == 2
+      for i, (name, piece) in [("Ann", it.vase), ("Bo", it.bowl)] {
+        expect late.text_at("pieces.{i}.owner_name") == name
+        expect late.json_at("pieces.{i}.late") == "true"
+        for field in ["id", "load", "owner", "promised_pickup"] {
+          expect late.text_at("pieces.{i}.{field}") == piece.text_at(field)
+        }
+      }
+
       renamed = manager().put("/annealers/{it.k}", `{"name":"Kay","capacity_cm2":1000}`)
       expect renamed.text_at("held_until") == "{at(15)}"
       kill()
@@ -26,6 +36,7 @@ test "a hold delays the waiting loads, outlasts an edit and a crash, and can be 
     expect_run(it.a, 14, 18)
     expect_run(it.b, 18, 22)
     expect shown(it.a, "late_count") == "0" and shown(it.b, "late_count") == "0"
+    expect manager().get("/late-pieces").body == `{"pieces":[]}`
     expect studio.hold(it.k, 7).status() == 200
     expect_run(it.a, 8, 12)
   })
@@ -209,5 +220,38 @@ test "after the clock is set back, a load keeps its overrun unless it's emptied"
 
     for piece in [it.vase, cup] { expect it.ann.delete(path_of(piece)).status() == 204 }
     expect_run(it.b, 12, 16)
+  })
+}
+
+test "the late list is the manager's, goes by ready time, and leaves out what's in time or done" {
+  with_sample(it => {
+    expect it.ann.get("/late-pieces").status() == 403
+    expect add_piece(manager(), it.c, 6).status() == 201
+    expect studio.hold(it.k, 18).status() == 200 and studio.hold(it.j, 20).status() == 200
+    expect add_piece(it.bo, it.a, 6).status() == 201
+    late = manager().get("/late-pieces")
+    expect late.int_at("pieces.size") == 3
+    for i, name in ["Ann", "manager", "Bo"] { expect late.text_at("pieces.{i}.owner_name") == name }
+
+    move_clock(16h)
+    rest = manager().get("/late-pieces")
+    expect rest.int_at("pieces.size") == 2 and rest.text_at("pieces.0.status") == "cooling"
+  })
+}
+
+test "the late list comes in pages, even among loads that end together" {
+  with_sample(it => {
+    for _ in 0..51 {
+      kiln = studio.add_annealer()
+      load = studio.add_load(kiln, 10)
+      for member in [it.ann, it.bo] { expect add_piece(member, load, 6).status() == 201 }
+      expect studio.hold(kiln, 50).status() == 200
+    }
+
+    first = manager().get("/late-pieces")
+    move_clock(1h)
+    last = manager().get("/late-pieces?from={first.text_at("next")}")
+    expect first.int_at("pieces.size") == 100 and last.int_at("pieces.size") == 2
+    expect not first.contains(last.text_at("pieces.0.load")) and not last.contains(`"next"`)
   })
 }

@@ -57,6 +57,7 @@ fn set_up_customer(name: Str) -> Customer {
     staff: [manager()],
     staff_only: [
       "/members/*",
+      "GET /late-pieces",
       "POST PUT /annealers/*",
       "PUT /cooling-table",
       "POST /loads",

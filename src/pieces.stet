@@ -1,9 +1,10 @@
 // The routes for members' pieces.
 import error
+import format
 import json { Json }
 import server/http { Created, Reply, Request, Response, SignedIn }
 import server/verbs { Verbs }
-import ./access
+import ./access { Manager }
 import ./cooling { Millimeters }
 import ./load { Area, Late, Load, Name, Piece, Status }
 import ./queue { Booking, NoRoom, NoSuchPiece, NotYours, TooThick }
@@ -12,6 +13,7 @@ import ./state { database }
 
 pub fn add_routes(edit router: http.Router<Text>) {
   router.read("GET /pieces", list_mine)
+  router.read("GET /late-pieces", list_late)
   router.read("GET /loads/:id/pieces", list_in_load)
   router.write("POST /loads/:id/pieces", book)
   router.write("DELETE /loads/:id/pieces/:piece", withdraw)
@@ -61,6 +63,28 @@ fn list_mine(caller: SignedIn<Text>, request: Request, wanted: Wanted) -> PieceL
     })
 
     PieceList { pieces: page.items.flat_map(pieces => pieces), next: page.next }
+  })
+}
+
+data LatePiece is Json { piece: format.Flat<PieceView>, owner_name: Text }
+data LateList is Json { pieces: List<LatePiece>, next: Text? }
+
+// A page has the late pieces of up to 50 loads, with the one that ends soonest first.
+fn list_late(_: Manager, request: Request, wanted: Wanted) -> LateList {
+  now = Clock.now()
+  database.read(request, state => {
+    page = state.loads.all_by(it => it.ends).after(now).page(wanted.from, 50, (id, load) => {
+      late = load.batch.pieces.filter(piece => load.is_late_for(piece))
+      if late.is_empty() { return none }
+      some(late.map(piece => LatePiece {
+        piece: format.Flat(view(id, load, piece, now)),
+
+        // A manager isn't a member, and their id is their name.
+        owner_name: state.members.get(piece.owner)?.name else piece.owner,
+      }))
+    })
+
+    LateList { pieces: page.items.flat_map(pieces => pieces), next: page.next }
   })
 }
 
