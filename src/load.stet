@@ -164,6 +164,8 @@ pub fn Load.check_promises(self, ready: Moment) {
 
 // Fails with Late if the load ends after the promise of one of these pieces.
 pub fn Load.check_in_time_for(self, pieces: [Piece]) {
+  claim succeeds == every piece in pieces { @ends <= piece.promised }
+
   if pieces.min_by(piece => piece.promised) is some(first) and @is_late_for(first) {
     fail Late {
       annealer: @batch.annealer,

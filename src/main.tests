@@ -5,8 +5,8 @@ import server/access_test { Customer }
 import server/request_search
 import server/scenarios { Reply, TestClient, power_loss, start }
 import ./studio {
-  add_annealer, add_load, add_member, add_piece, at, enroll, holder_of, manager, supply_table,
-  with_table,
+  add_annealer, add_load, add_member, add_piece, at, enroll, holder_of, manager, move_piece,
+  path_of, supply_table, with_table,
 }
 
 with scenarios
@@ -49,8 +49,9 @@ fn set_up_customer(name: Str) -> Customer {
   member = holder_of(name, issued)
 
   // The piece is tiny, since the other customer's generated requests may have used the shelf.
-  load = member.get("/loads").text_at("loads.0.id")
-  expect add_piece(member, load, 6, area_cm2: 1).status() == 201
+  board = member.get("/loads")
+  piece = add_piece(member, board.text_at("loads.1.id"), 6, area_cm2: 1)
+  expect move_piece(member, path_of(piece), board.text_at("loads.0.id")).status() == 200
   revoke = manager().new_request("DELETE", "/members/{issued.text_at("id")}/token", "")
   Customer {
     people: [member],

@@ -17,9 +17,8 @@ pub fn add_routes(edit router: http.Router<Text>) {
   router.read("GET /loads/:id/pieces", list_in_load)
   router.write("POST /loads/:id/pieces", book)
   router.write("DELETE /loads/:id/pieces/:piece", withdraw)
+  router.write("POST /loads/:id/pieces/:piece/move", move)
 }
-
-const max_pieces_in_load = 200
 
 data PieceView is Json {
   id: Text,
@@ -96,26 +95,28 @@ fn list_in_load(caller: SignedIn<Text>, id: Str) -> PieceList {
   PieceList { pieces: visible.map(piece => view(id, load, piece, now)) }
 }
 
+fn no_room(room: NoRoom) -> error.Error {
+  error.conflict("the load has {room.free_cm2} cm2 of shelf left", code: "no_room")
+}
+
+fn too_thick() -> error.Error {
+  error.conflict("the cooling table doesn't cover that thickness", code: "too_thick")
+}
+
 data NewPiece is Json { label: Name, thickness_mm: Millimeters, area_cm2: Area }
 
 // The queue is read, tested and saved in one change, so of two members who book at once, the second
 // is tested against the first one's promise.
 fn book(caller: SignedIn<Text>, request: Request, id: Str, new: NewPiece) -> Response {
   database.write(request, caller, (state, tx) => {
-    load = state.waiting_load(id, tx.now)
-    if load.batch.pieces.size >= max_pieces_in_load {
-      fail error.conflict("a load holds at most {max_pieces_in_load} pieces", code: "too_many")
-    }
-
+    state.check_open(id, tx.now)
     NewPiece { label, thickness_mm, area_cm2 } = new
     booking = Booking { id: tx.new_id(), owner: tx.user_id, label, thickness_mm, area_cm2 }
     booked = state.book(id, booking, tx.now) catch e {
       match e {
         Late(late) => return refusals.breaks_promise(state, late)
-        NoRoom(room) =>
-          fail error.conflict("the load has {room.free_cm2} cm2 of shelf left", code: "no_room")
-        TooThick(_) =>
-          fail error.conflict("the cooling table doesn't cover that thickness", code: "too_thick")
+        NoRoom(room) => fail no_room(room)
+        TooThick(_) => fail too_thick()
       }
     }
 
@@ -135,5 +136,34 @@ fn withdraw(caller: SignedIn<Text>, request: Request, id: Str, piece: Str) -> Re
     }
 
     http.empty(204)
+  })
+}
+
+data Destination is Json { load: Text }
+
+fn move(
+  caller: SignedIn<Text>,
+  request: Request,
+  id: Str,
+  piece: Str,
+  to: Destination,
+) -> Response {
+  database.write(request, caller, (state, tx) => {
+    _ = error.check_field("load", state.loads.get(to.load), "isn't known")
+    error.check(to.load != id, "a piece can't move to the load that it's in")
+    _ = state.waiting_load(id, tx.now)
+    joined = state.move_piece(id, piece, to.load, access.writer(tx), tx.now) catch e {
+      match e {
+        NoSuchPiece(_) => fail error.not_found()
+        NotYours(_) => fail error.forbidden("only its owner or the manager can move a piece")
+        Late(late) => return refusals.breaks_promise(state, late)
+        NoRoom(room) => fail no_room(room)
+        TooThick(_) => fail too_thick()
+        error.Error(refusal) => fail refusal
+      }
+    }
+
+    moved = joined.batch.pieces.last() else panic("the piece was just added")
+    http.json_of(200, view(to.load, joined, moved, tx.now))
   })
 }

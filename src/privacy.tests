@@ -2,7 +2,9 @@
 // scene's replies, and then those of every route.
 import server/scenarios { Reply, TestClient, anonymous }
 import server/two_worlds
-import ./studio { add_annealer, add_load, add_member, add_piece, manager, path_of, with_table }
+import ./studio {
+  add_annealer, add_load, add_member, add_piece, manager, move_piece, path_of, with_table,
+}
 
 with scenarios
 
@@ -18,6 +20,8 @@ fn probe(bo: TestClient, loads: [Text], hidden: Reply) {
 
   expect add_piece(bo, loads[1], 6, area_cm2: 901).text_at("error") == "no_room"
   expect bo.delete(path_of(hidden)).status() == 403
+  expect move_piece(bo, path_of(hidden), loads[0]).status() == 403
+  expect bo.put("/loads/{loads[1]}/overrun", studio.until(99)).status() == 403
   expect add_piece(bo, loads[1], 6).status() == 201
 }
 
@@ -39,5 +43,25 @@ test "no reply tells a member whose piece is in a load, or what its label is" {
     )
 
     probe(bo, loads, hidden)
+  })
+}
+
+test "no reply tells a member whose late piece was moved" {
+  set_time_limit(5m)
+  two_worlds.run(with_table, worlds => {
+    (ann, bo, cy, kiln) = (add_member("ann"), add_member("bo"), add_member("cy"), add_annealer())
+    loads = [add_load(kiln, 10), add_load(kiln, 14)]
+    hidden = worlds.secretly_either(
+      owner: manager(),
+      outsiders: [bo, anonymous()],
+      () => book_labeled(ann, loads[0], "vase"),
+      () => book_labeled(cy, loads[0], "vase"),
+    )
+
+    expect studio.hold(kiln, 30).status() == 200
+    moved = move_piece(manager(), path_of(hidden), loads[1])
+    thick = add_piece(bo, add_load(add_annealer(), 99), 50)
+    expect move_piece(bo, path_of(thick), loads[1]).text_at("error") == "breaks_promise"
+    probe(bo, loads, moved)
   })
 }

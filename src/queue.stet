@@ -205,6 +205,57 @@ pub fn withdraw(queue: [Load], id: Str, person: Person) -> List<Load> {
   with_first(queue, batch.without_piece(id))
 }
 
+// Adds a piece that has left another load to the end of the first. The move is judged by the times
+// from before it left, when the loads ended at `ready` and the piece's own at `piece_ready`. Fails
+// with TooThick, NoRoom or Late.
+pub fn receive(
+  queue: [Load],
+  ready: [Moment],
+  piece: Piece,
+  piece_ready: Moment,
+  cooling: CoolingTable,
+) -> List<Load> {
+  require not queue.is_empty() and ready.size == queue.size
+  claim if succeeds {
+    is_back_to_back(result)
+      and only_moves_the_rest(queue, result)
+      and cooling.hours_for(piece.thickness_mm) is some(needed)
+      and result[0].batch.pieces == queue[0].batch.pieces + [Piece { ..piece, hours: needed }]
+  }
+
+  // **Nobody is harmed,** and that includes the piece's owner.
+  claim if succeeds {
+    piece.can_wait(piece_ready, result[0].ends)
+      and every i in 0..queue.size { queue[i].batch.can_wait(ready[i], result[i].ends) }
+  }
+
+  // **No needless refusal.**
+  claim if cooling.hours_for(piece.thickness_mm) is some(needed)
+      and piece.area_cm2 <= queue[0].batch.free_cm2() {
+    cycle = max(queue[0].batch.hours(), needed)
+    succeeds
+      or not piece.can_wait(piece_ready, end_after_delay(queue, cycle, 0))
+      or any i in 0..queue.size {
+        not queue[i].batch.can_wait(ready[i], end_after_delay(queue, cycle, i))
+      }
+  }
+
+  batch = queue[0].batch
+  hours = cooling.hours_for(piece.thickness_mm) else fail TooThick {}
+  fuller = batch.with_piece(Piece { ..piece, hours })
+    else fail NoRoom { free_cm2: batch.free_cm2() }
+  prove fuller.hours() == max(batch.hours(), hours)
+  loads = with_first(queue, fuller)
+
+  // In the first load, the newcomer and those that were there have different ready times.
+  var delayed = List<Piece>()
+  if ready[0] < loads[0].ends { delayed = batch.pieces }
+  if piece_ready < loads[0].ends { delayed.push(piece) }
+  loads[0].check_in_time_for(delayed)
+  check_promises(loads, ready, 1)
+  loads
+}
+
 // Whether the table covers every piece, and each would get its hours with no promise harmed if
 // each load were given the annealer until its own handover.
 spec fn suits_table(queue: [Load], cooling: CoolingTable, handovers: [Moment]) -> Bool {

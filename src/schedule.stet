@@ -11,6 +11,15 @@ pub fn State.waiting_load(self, id: Str, now: Moment) -> Load {
   load
 }
 
+const max_pieces_in_load = 200
+
+// Fails with 404 or 409 unless the load is waiting, and may have another piece.
+pub fn State.check_open(self, id: Str, now: Moment) {
+  if @waiting_load(id, now).batch.pieces.size >= max_pieces_in_load {
+    fail error.conflict("a load holds at most {max_pieces_in_load} pieces", code: "too_many")
+  }
+}
+
 // A load's times, without the cost of copying its pieces.
 pub data Slot { id: Text, annealer: Text, planned: Moment, starts: Moment, ends: Moment }
 

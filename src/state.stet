@@ -1,5 +1,5 @@
 // The stored data, and the rules that every change to it has to pass.
-part invariants, reports, schedule
+part invariants, moves, reports, schedule
 
 import error
 import server/saved_state { Tx }
@@ -70,6 +70,9 @@ pub type State {
   // The id of the piece that was withdrawn last. It tells the rules which piece is meant to go.
   last_withdrawn: Text? = none,
 
+  // The same for a move, whose piece may go only if it arrives.
+  last_move: Move? = none,
+
   // How many delays have been reported. It tells the rules which changes may make a piece late.
   reports: Int = 0,
 }
@@ -94,7 +97,8 @@ pub State is saved_state.Stored {
 
   fn rules(before: State, after: State, edit tx: Tx) {
     // A new table won't compile until it's listed here.
-    State { annealers, members, cooling, loads, last_withdrawn, reports } = after
+    State { annealers, members, cooling, loads, last_withdrawn, last_move, reports } = after
+    move = if last_move is some(last) and after.has_moved(before, last) { last_move } else { none }
     is_report = reports != before.reports
 
     same_setup = annealers.all_changes(before.annealers, (_, _, _) => false)
@@ -154,15 +158,16 @@ pub State is saved_state.Stored {
       tx.keeps_rule("a member adds and withdraws only their own pieces", only_own_pieces)
     proved require kept_own_pieces
 
-    none_lost = loads.all_changes(before.loads, (_, was, now) => {
-      keeps_pieces(pieces_in(was), pieces_in(now), last_withdrawn)
+    none_lost = loads.all_changes(before.loads, (id, was, now) => {
+      move?.from == id or keeps_pieces(pieces_in(was), pieces_in(now), last_withdrawn)
     })
 
     kept_pieces = tx.keeps_rule("a piece stays as it was booked until it's withdrawn", none_lost)
     proved require kept_pieces
 
-    none_later = is_report or loads.all_changes(before.loads, (_, was, now) => {
-      now is not some(load) or harms_no_promise(was, load)
+    none_later = is_report or loads.all_changes(before.loads, (id, was, now) => {
+      left = if move is some(it) and it.to == id { before.loads.get(it.from) } else { none }
+      now is not some(load) or harms_no_promise(was, load, left?.ends)
     })
 
     tx.guard_rule("only a report makes a piece late, or later", none_later)
@@ -246,12 +251,13 @@ fn keeps_promises(before: Load?, after: Load?) -> Bool {
   now.batch.pieces.all(piece => promises.get(piece.id) is not some(it) or it == piece.promised)
 }
 
-// Whether each piece is in time, or was here already and is no later. `keeps_pieces` ensures that
-// new pieces come after the old ones.
-fn harms_no_promise(before: Load?, after: Load) -> Bool {
+// Whether each piece is in time, or else is no later than it was. `keeps_pieces` ensures that new
+// pieces come after the old ones. If the last was moved here, it was to be ready at `moved_ready`.
+fn harms_no_promise(before: Load?, after: Load, moved_ready: Moment?) -> Bool {
   every i, piece in after.batch.pieces {
     after.ends <= piece.promised
       or (before is some(was) and i < was.batch.pieces.size and after.ends <= was.ends)
+      or (moved_ready is some(ready) and i == after.batch.pieces.size - 1 and after.ends <= ready)
   }
 }
 

@@ -206,3 +206,24 @@ test "only a report changes a started load, and then only its end, to a time ahe
     broken == "a load that has started can only overrun"
   }
 }
+
+// Returns the rule that stops a move of the vase which leaves these pieces in the two loads.
+fn move_vase(left: [Piece], joined: [Piece], planned: Int = 20) -> Text? {
+  var before = with_load(10)
+  before.loads.put("b", load_at(planned, []))
+  broken_rule(before, "manager", state => {
+    state.loads.put("a", load_at(10, left))
+    state.loads.put("b", load_at(planned, joined))
+    state.last_move = Move { piece: "vase", from: "a", to: "b" }
+  })
+}
+
+test "a moved piece has to arrive as it left, and unharmed" {
+  vase = piece("vase", 4, 99)
+  expect move_vase([], [vase]) is none
+  expect move_vase([], []) == stays_booked
+  expect move_vase([], [piece("vase", 4, 100)]) == stays_booked
+  expect move_vase([], [Piece { ..vase, owner: "bo" }]) == stays_booked
+  expect move_vase([piece("bowl", 4, 99)], [vase]) == stays_booked
+  expect move_vase([], [vase], planned: 96) == no_later
+}

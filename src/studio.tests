@@ -74,3 +74,7 @@ pub fn hold(annealer: Str, hour: Int) -> Reply {
 pub fn overrun(load: Str, hour: Int) -> Reply {
   manager().put("/loads/{load}/overrun", until(hour))
 }
+
+pub fn move_piece(member: TestClient, path: Str, load: Str) -> Reply {
+  member.post("{path}/move", json.object().put("load", load).finish())
+}
