@@ -73,6 +73,15 @@ spec fn State.is_up_to_date(self, now: Moment) -> Bool {
   }
 }
 
+// This part of being up to date is what lets an empty load be canceled without leaving a gap.
+spec fn State.misses_no_hold(self, now: Moment) -> Bool {
+  every id: Text {
+    if @loads.row(id) is some(load) and now < load.starts {
+      @annealers.row(load.batch.annealer)?.held_until == load.batch.held_until
+    }
+  }
+}
+
 spec fn goes_by(cooling: CoolingTable, load: Load) -> Bool {
   every piece in load.batch.pieces { cooling.hours_for(piece.thickness_mm) == piece.hours }
 }

@@ -3,14 +3,32 @@ part of state
 
 data Move { piece: Text, from: Text, to: Text }
 
+// Returns the last move, if it's the change from `before` that made it.
+fn State.move_since(self, before: State) -> Move? {
+  claim result
+    == if @last_move is some(move) and @has_moved(before, move) { @last_move } else { none }
+
+  move = try @last_move
+  (source, lighter) = (try before.loads.get(move.from), try @loads.get(move.from))
+  target = try @loads.get(move.to)
+  arrived = try target.batch.pieces.last()
+  is_made = source.batch.pieces.any(it => it.id == move.piece)
+    and source.batch.pieces.all(it => it.id != move.piece or is_same_booking(it, arrived))
+    and lighter.batch.pieces == source.batch.pieces.filter(it => it.id != move.piece)
+  if is_made { move } else { none }
+}
+
 // Whether the piece has left one load for the end of the other, with nothing changed but its hours.
-fn State.has_moved(self, before: State, move: Move) -> Bool {
-  (source, target) = (before.loads.get(move.from), @loads.get(move.to))
-  pieces_in(target).last() is some(arrived)
-    and pieces_in(source).any(piece => piece.id == move.piece)
-    and pieces_in(source).all(piece => piece.id != move.piece or is_same_booking(piece, arrived))
-    and pieces_in(@loads.get(move.from))
-      == pieces_in(source).filter(piece => piece.id != move.piece)
+spec fn State.has_moved(self, before: State, move: Move) -> Bool {
+  before.loads.row(move.from) is some(source)
+    and @loads.row(move.from) is some(lighter)
+    and @loads.row(move.to) is some(target)
+    and target.batch.pieces.last() is some(arrived)
+    and (any piece in source.batch.pieces { piece.id == move.piece })
+    and (every piece in source.batch.pieces {
+      piece.id != move.piece or is_same_booking(piece, arrived)
+    })
+    and lighter.batch.pieces == source.batch.pieces.filter(it => it.id != move.piece)
 }
 
 // Returns the load that the piece is now in. Fails as a withdrawal does, and then as a booking
@@ -27,6 +45,50 @@ pub fn State.move_piece(
   claim if fails { identical(self, old self) }
   claim if (old self).runs_in_turn() { @runs_in_turn() and @only_changes_waiting(old self, now) }
   claim if (old self).runs_in_turn() and (old self).has_no_gaps() { @has_no_gaps() }
+
+  // **The piece is in one load.** It leaves one, joins the other as it was booked, with the table's
+  // hours, and no other piece goes anywhere. Only its owner or the manager can do that.
+  claim if succeeds {
+    (old @loads).row(from) is some(source)
+      and (old @loads).row(to) is some(target)
+      and @loads.row(from)?.batch == source.batch.without_piece(id)
+      and @loads.row(to) == result
+      and result.batch.has_place_of(target.batch)
+      and result.batch.pieces.last() is some(moved)
+      and result.batch.pieces == target.batch.pieces + [moved]
+      and source.batch.pieces.any(it => it.id == id)
+      and source.batch.pieces.all(it => it.id != id or is_same_booking(it, moved))
+      and @cooling.hours_for(moved.thickness_mm) == moved.hours
+      and (person.is_manager or moved.owner == person.id)
+      and moved.can_wait(source.ends, result.ends)
+  }
+
+  claim if succeeds { @has_moved(old self, Move { piece: id, from, to }) }
+  claim every other: Text {
+    other == from or other == to or @loads.row(other)?.batch == (old @loads).row(other)?.batch
+  }
+
+  claim if succeeds {
+    @differs_only_in_loads(State {
+      ..old self,
+      last_withdrawn: none,
+      last_move: Move { piece: id, from, to },
+    })
+  }
+
+  claim person.is_manager
+    or pieces_of_others(@loads.row(from), person.id)
+      == pieces_of_others((old @loads).row(from), person.id)
+
+  // **Nobody else is harmed** either.
+  claim if (old self).runs_in_turn() {
+    every other: Text {
+      if (old @loads).row(other) is some(was) and @loads.row(other) is some(load) {
+        stayed = if other == from { load.batch } else { was.batch }
+        stayed.can_wait(was.ends, load.ends)
+      }
+    }
+  }
 
   var updated = copy self
   updated.withdraw(from, id, person, now)

@@ -94,6 +94,52 @@ spec fn is_first_harm(late: Late, loads: [Load], ready: [Moment], low: Size) -> 
   }
 }
 
+// Loads that run back to back end no later than in any other timetable.
+proof fn back_to_back_is_soonest(queue: [Load], first_hours: Int, handovers: [Moment], index: Int) {
+  require 0 <= index < queue.size and is_timetable(queue, handovers)
+  require end_after_delay(queue, first_hours, 0) <= handovers[0]
+  claim end_after_delay(queue, first_hours, index) <= handovers[index]
+  claim stay_in_time(queue, first_hours, 1, index + 1)
+
+  if index > 0 {
+    back_to_back_is_soonest(queue, first_hours, handovers, index - 1)
+  }
+}
+
+// Like `with_first`, for a batch that has gained a piece which is in time. Fails with the first
+// load that would harm a promise.
+fn with_fuller(queue: [Load], fuller: Batch) -> List<Load> {
+  proved require not queue.is_empty() and fuller.has_place_of(queue[0].batch)
+  proved require fuller.pieces.last() is some(added)
+    and fuller.pieces == queue[0].batch.pieces + [added]
+    and end_after_delay(queue, fuller.hours(), 0) <= added.promised
+  claim if succeeds {
+    only_moves_the_rest(queue, result)
+      and result[0].batch == fuller
+      and is_back_to_back(result)
+      and harms_nobody(queue, result)
+  }
+
+  claim if fails Late(late) { names_first_harm(late, queue, fuller.hours()) }
+
+  loads = with_first(queue, fuller)
+  check_promises(loads, queue.map(load => load.ends), 0)
+  loads
+}
+
+spec fn harms_nobody(before: [Load], after: [Load]) -> Bool {
+  after.size == before.size
+    and every i, load in before { load.batch.can_wait(load.ends, after[i].ends) }
+}
+
+spec fn names_first_harm(late: Late, queue: [Load], first_hours: Int) -> Bool {
+  any i in 0..queue.size {
+    late.describes(queue[i].batch, end_after_delay(queue, first_hours, i))
+      and queue[i].ends < late.ready
+      and stay_in_time(queue, first_hours, 0, i)
+  }
+}
+
 // A piece that has no promise yet.
 pub data Booking { id: Text, owner: Text, label: Name, thickness_mm: Millimeters, area_cm2: Area }
 
@@ -112,7 +158,7 @@ pub fn book(queue: [Load], booking: Booking, cooling: CoolingTable, slack: Durat
 
   // **One load at a time,** and nobody else's piece or promise is touched.
   claim if succeeds {
-    is_back_to_back(result) and only_moves_the_rest(queue, result)
+    is_back_to_back(result) and only_moves_the_rest(queue, result) and harms_nobody(queue, result)
   }
 
   // The piece is the one that was asked for. It gets the table's hours, and is promised for the end
@@ -140,12 +186,8 @@ pub fn book(queue: [Load], booking: Booking, cooling: CoolingTable, slack: Durat
   // **A refusal tells the truth.** It names the first load that would harm a promise, the earliest
   // promise in it, and when it would end if the piece were taken.
   claim if fails Late(late) {
-    cooling.hours_for(booking.thickness_mm) is some(needed) and any i in 0..queue.size {
-      cycle = max(queue[0].batch.hours(), needed)
-      late.describes(queue[i].batch, end_after_delay(queue, cycle, i))
-        and queue[i].ends < late.ready
-        and stay_in_time(queue, cycle, 0, i)
-    }
+    cooling.hours_for(booking.thickness_mm) is some(needed)
+      and names_first_harm(late, queue, max(queue[0].batch.hours(), needed))
   }
 
   claim if fails NoRoom(room) {
@@ -161,9 +203,15 @@ pub fn book(queue: [Load], booking: Booking, cooling: CoolingTable, slack: Durat
   piece = Piece { id, owner, label, thickness_mm, area_cm2, hours, promised }
   fuller = first.batch.with_piece(piece) else fail NoRoom { free_cm2: first.batch.free_cm2() }
   prove fuller.hours() == max(first.batch.hours(), hours)
-  loads = with_first(queue, fuller)
-  check_promises(loads, queue.map(load => load.ends), 0)
-  loads
+  prove every handovers: List<Moment> {
+    if is_timetable(queue, handovers) and could_run_for(first, hours, handovers[0]) {
+      stay_in_time(queue, fuller.hours(), 0, queue.size)
+    }
+  } by {
+    back_to_back_is_soonest(queue, fuller.hours(), handovers, queue.size - 1)
+  }
+
+  with_fuller(queue, fuller)
 }
 
 pub data NoSuchPiece {}
@@ -293,9 +341,7 @@ pub fn with_table(queue: [Load], cooling: CoolingTable) -> List<Load> {
       and every i, load in result { load.batch.follows(cooling, queue[i].batch) }
   }
 
-  claim if succeeds {
-    every i, load in result { load.batch.can_wait(queue[i].ends, load.ends) }
-  }
+  claim if succeeds { harms_nobody(queue, result) }
 
   // **No needless refusal.** The table is taken if any timetable at all would harm no promise.
   claim every handovers: List<Moment> {

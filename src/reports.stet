@@ -51,21 +51,22 @@ fn State.hold_loads(edit self, annealer: Str, until: Moment, now: Moment) {
   @save_queue(ids, loads, queue.with_hold(loads, until, free_at))
 }
 
-// Whether a later load in the annealer has started or lapsed. If any has, so has the very next one.
-fn State.is_overtaken(self, load: Load, now: Moment) -> Bool {
-  claim if @runs_in_turn() {
-    result == any id: Text {
-      @loads.row(id) is some(later) and is_behind(later, load) and later.starts <= now
-    }
-  }
+// Whether a later load in the annealer has started or lapsed.
+fn State.is_overtaken(self, id: Str, load: Load, now: Moment) -> Bool {
+  proved require @loads.row(id) == load and load.starts < load.ends
+  claim if @runs_in_turn() { result == @has_started_behind(load, now) }
 
-  place = (load.batch.annealer, load.batch.planned)
-  next = @loads.all_by(it => it.place).under(place.0).after(place).keys().first() else return false
-  @loads.read(next, later => later.starts <= now) else panic("the id came from the store")
+  first = slot_of(id, load)
+  @slots(load.starts).any(slot => slot.id != id and slot.is_from(first) and slot.starts <= now)
 }
 
-spec fn is_behind(later: Load, first: Load) -> Bool {
-  later.batch.annealer == first.batch.annealer and first.batch.planned < later.batch.planned
+spec fn State.has_started_behind(self, first: Load, now: Moment) -> Bool {
+  any id: Text {
+    @loads.row(id) is some(later)
+      and later.batch.annealer == first.batch.annealer
+      and first.batch.planned < later.batch.planned
+      and later.starts <= now
+  }
 }
 
 pub type BadOverrun = not_started | too_late | too_short
@@ -81,6 +82,15 @@ pub fn State.overrun(edit self, id: Str, until: Moment, now: Moment) -> Load {
       and result.batch == was.batch.with_overrun(until)
   }
 
+  // **Nothing else refuses it,** and no promise in particular.
+  claim if (old self).runs_in_turn() and (old @loads).row(id) is some(was) {
+    succeeds
+      == (was.starts <= now
+        and not was.batch.pieces.is_empty()
+        and not (old self).has_started_behind(was, now)
+        and was.starts + was.batch.hours() * 1h <= until)
+  }
+
   claim @differs_only_in_loads(State { ..old self, reports: @reports })
   claim if succeeds { @reports != old @reports and @only_changes_times(old self) }
   claim if (old self).runs_in_turn() {
@@ -93,11 +103,11 @@ pub fn State.overrun(edit self, id: Str, until: Moment, now: Moment) -> Load {
 
   load = @loads.get(id) else panic("the caller has found it")
   if now < load.starts { fail BadOverrun.not_started }
-  if load.batch.pieces.is_empty() or @is_overtaken(load, now) { fail BadOverrun.too_late }
+  if load.batch.pieces.is_empty() or @is_overtaken(id, load, now) { fail BadOverrun.too_late }
   if until < load.starts + load.batch.hours() * 1h { fail BadOverrun.too_short }
 
-  // The queue is read as it was when the load was last waiting.
-  (ids, loads) = @queue_from(id, load.starts - 1us)
+  // The load may be done by now, but it wasn't when it started.
+  (ids, loads) = @queue_from(id, load.starts)
   annealer = @annealers.get(load.batch.annealer) else panic("annealers are never removed")
   reported = Load(load.batch.with_overrun(until), load.starts)
   @save_queue(ids, loads, [reported] + queue.with_hold(loads[1..], annealer.held_until, until))

@@ -36,7 +36,7 @@ fn slot_of(id: Str, load: Load) -> Slot {
 // Returns a slot for each load that isn't done.
 pub fn State.slots(self, now: Moment) -> List<Slot> {
   claim every slot in result {
-    @loads.row(slot.id) is some(load) and slot == slot_of(slot.id, load)
+    @loads.row(slot.id) is some(load) and slot == slot_of(slot.id, load) and now < slot.ends
   }
 
   claim every id: Text {
@@ -90,15 +90,15 @@ spec fn State.has_queue(self, ids: [Text], loads: [Load]) -> Bool {
     and every j in 0..ids.size, i in 0..j { loads[i].batch.planned < loads[j].batch.planned }
 }
 
-// Returns a waiting load, and then the later ones in its annealer, with their ids.
+// Returns a load that isn't done, and then the later ones in its annealer, with their ids.
 fn State.queue_from(self, id: Str, now: Moment) -> (List<Text>, List<Load>) {
-  proved require @loads.row(id) is some(load) and now < load.starts
+  proved require @loads.row(id) is some(load) and now < load.ends
   claim @has_queue(result.0, result.1) and result.0[0] == id
   claim if @runs_in_turn() {
     @has_whole_queue(result.0, result.1) and queue.is_in_turn(result.1)
   }
 
-  first = @loads.read(id, load => slot_of(id, load)) else panic("the load is waiting")
+  first = @loads.read(id, load => slot_of(id, load)) else panic("the load is saved")
   slots = in_order_from(first, @slots(now))
   prove every other: Text {
     if @loads.row(other) is some(load) and slot_of(other, load).is_from(first) and now < load.ends {
@@ -152,6 +152,21 @@ spec fn State.only_moves_others(self, before: State, id: Text) -> Bool {
   }
 }
 
+// Whether no load has been put back past the promise of a piece that was in it.
+spec fn State.harms_nobody(self, before: State) -> Bool {
+  every id: Text {
+    if before.loads.row(id) is some(was) and @loads.row(id) is some(load) {
+      was.batch.can_wait(was.ends, load.ends)
+    }
+  }
+}
+
+spec fn State.ends_no_later(self, before: State) -> Bool {
+  every id: Text {
+    if before.loads.row(id) is some(was) and @loads.row(id) is some(load) { load.ends <= was.ends }
+  }
+}
+
 // Saves those of a queue's loads that have changed.
 fn State.save_queue(edit self, ids: [Text], was: [Load], now: [Load]) {
   proved require @has_queue(ids, was) and is_retimed(was, now)
@@ -184,6 +199,7 @@ pub fn State.book(edit self, id: Str, booking: Booking, now: Moment) -> Load {
   claim if (old self).runs_in_turn() { @runs_in_turn() and @only_changes_waiting(old self, now) }
   claim if (old self).runs_in_turn() and (old self).has_no_gaps() { @has_no_gaps() }
   claim @differs_only_in_loads(old self) and @only_moves_others(old self, id)
+  claim @harms_nobody(old self)
   claim if succeeds {
     @loads.row(id) == result
       and (old @loads).row(id) is some(was)
@@ -235,6 +251,7 @@ pub fn State.withdraw(edit self, id: Str, piece: Str, person: Person, now: Momen
       == pieces_of_others((old @loads).row(id), person.id)
 
   // **Nothing stops the owner or the manager,** and no promise is ever in the way.
+  claim if (old self).runs_in_turn() { @ends_no_later(old self) }
   claim if (old self).runs_in_turn()
       and (old @loads).row(id) is some(was)
       and was.batch.pieces.any(it => it.id == piece)
@@ -277,6 +294,7 @@ pub fn State.apply_table(edit self, cooling: CoolingTable, now: Moment) {
     @differs_only_in_loads(State { ..old self, cooling }) and @only_changes_hours(old self, cooling)
   }
 
+  claim @harms_nobody(old self)
   claim if succeeds and (old self).runs_in_turn() and (old self).is_up_to_date(now) {
     @is_up_to_date(now)
   }
@@ -289,6 +307,7 @@ pub fn State.apply_table(edit self, cooling: CoolingTable, now: Moment) {
     }
 
     invariant updated.differs_only_in_loads(self) and updated.only_changes_hours(self, cooling)
+    invariant updated.harms_nobody(self)
 
     invariant if @runs_in_turn() {
       updated.runs_in_turn() and updated.only_changes_waiting(self, now)
@@ -305,6 +324,7 @@ pub fn State.apply_table(edit self, cooling: CoolingTable, now: Moment) {
 
 fn State.apply_table_in(edit self, annealer: Str, cooling: CoolingTable, now: Moment) {
   claim @differs_only_in_loads(old self) and @only_changes_hours(old self, cooling)
+  claim @harms_nobody(old self)
   claim if succeeds and (old self).runs_in_turn() { @has_applied(cooling, annealer, now) }
   claim if (old self).runs_in_turn() { @runs_in_turn() and @only_changes_waiting(old self, now) }
   claim if (old self).runs_in_turn() and (old self).has_no_gaps() { @has_no_gaps() }

@@ -97,8 +97,8 @@ pub State is saved_state.Stored {
 
   fn rules(before: State, after: State, edit tx: Tx) {
     // A new table won't compile until it's listed here.
-    State { annealers, members, cooling, loads, last_withdrawn, last_move, reports } = after
-    move = if last_move is some(last) and after.has_moved(before, last) { last_move } else { none }
+    State { annealers, members, cooling, loads, last_withdrawn, last_move: _, reports } = after
+    move = after.move_since(before)
     is_report = reports != before.reports
 
     same_setup = annealers.all_changes(before.annealers, (_, _, _) => false)
@@ -178,7 +178,11 @@ pub State is saved_state.Stored {
       proved require if before.runs_in_turn() { after.runs_in_turn() }
       proved require if before.runs_in_turn() { only_waiting }
       proved require if before.runs_in_turn() { none_later }
-      proved require if before.runs_in_turn() and before.has_no_gaps() { after.has_no_gaps() }
+      proved require if before.runs_in_turn()
+          and before.has_no_gaps()
+          and before.misses_no_hold(tx.now) {
+        after.has_no_gaps()
+      }
 
       spec was_in_order = before.runs_in_turn() and before.is_up_to_date(tx.now)
       proved require if was_in_order { after.is_up_to_date(tx.now) }
