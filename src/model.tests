@@ -2,8 +2,10 @@
 // each one. The model calls none of the server's code. It counts in whole hours, keeps no times,
 // and replays an annealer's whole history to find out when a load runs.
 import server/scenarios { Reply, TestClient, kill, move_clock, start }
+import ./sample { expect_broken }
 import ./studio {
-  add_annealer, add_member, add_piece, at, manager, path_of, schedule, supply_table, with_server,
+  add_annealer, add_member, add_piece, at, hold, manager, move_piece, overrun, schedule,
+  supply_table, with_server,
 }
 
 with scenarios
@@ -24,25 +26,38 @@ type Action =
   | cancel(load: Pick)
   | add(Who, load: Pick, Thickness, Hundreds)
   | withdraw(Who, load: Pick, piece: Pick)
+  | move(Who, load: Pick, piece: Pick, to: Pick)
+  | hold(kiln: Pick, hours_ahead: Pick)
+  | overrun(load: Pick, hours_ahead: Pick)
   | supply(Pick)
   | pass(hours: Pick)
   | crash
 
 type Actions = List<Action> where it.size <= 24
 
-data Glass { path: Text, owner: Who, mm: Int, cm2: Int, promised: Int }
-data Firing { id: Text, kiln: Int, planned: Int, needs: List<Int>, pieces: List<Glass> = [] }
+data Glass { id: Text, owner: Who, mm: Int, cm2: Int, promised: Int }
+
+data Firing {
+  id: Text,
+  kiln: Int,
+  planned: Int,
+  needs: List<Int>,
+  held: Int,
+  overrun: Int? = none,
+  pieces: List<Glass> = [],
+}
 
 // `firings` is sorted by planned start.
-data Model { now: Int = 0, needs: List<Int>, firings: List<Firing> = [] }
+data Model { now: Int = 0, needs: List<Int>, holds: List<Int> = [0, 0], firings: List<Firing> = [] }
 
 fn Model.times(self, index: Int) -> (Int, Int) {
   var starts = 0, ends = 0
   for firing in @firings[..index + 1] {
     if firing.kiln != @firings[index].kiln { continue }
-    starts = max(firing.planned, ends)
+    starts = max(max(firing.planned, firing.held), ends)
     ends = starts
       + if firing.pieces.map(it => it.mm).max() is some(mm) { firing.needs[mm - 1] } else { 0 }
+    if firing.overrun is some(until) { ends = until }
   }
 
   (starts, ends)
@@ -50,15 +65,26 @@ fn Model.times(self, index: Int) -> (Int, Int) {
 
 fn Model.has_started(self, index: Int) -> Bool { @times(index).0 <= @now }
 
-// Returns the error that a change which led here should get.
-fn Model.fault(self) -> Str? {
-  if @firings.any(it => it.pieces.any(piece => piece.mm > it.needs.size)) { return "too_thick" }
-  if @firings.any(it => it.pieces.sum(piece => piece.cm2) > shelf_cm2) { return "no_room" }
+fn Model.ready(self, piece: Glass) -> Int? {
+  @times(try @firings.find_where(firing => firing.pieces.has(piece))).1
+}
+
+// Returns the first load with a piece that's ready after both its promise and its time `before`,
+// and the earliest such promise in it.
+fn Model.harm(self, before: Model) -> (Int, Int)? {
   for i, firing in @firings {
-    if firing.pieces.any(piece => piece.promised < @times(i).1) { return "breaks_promise" }
+    harmed = firing.pieces.filter(it => max(it.promised, before.ready(it) else 0) < @times(i).1)
+    if harmed.map(it => it.promised).min() is some(promised) { return (i, promised) }
   }
 
   none
+}
+
+// Returns the error that a change which led here should get.
+fn Model.fault(self, before: Model) -> Str? {
+  if @firings.any(it => it.pieces.any(piece => piece.mm > it.needs.size)) { return "too_thick" }
+  if @firings.any(it => it.pieces.sum(piece => piece.cm2) > shelf_cm2) { return "no_room" }
+  if @harm(before) is none { none } else { "breaks_promise" }
 }
 
 // Returns whether the request was meant to succeed.
@@ -72,13 +98,29 @@ fn answered(reply: Reply, error: Str?) -> Bool {
   error is none
 }
 
+// Like `answered`, for a booking or a move that would lead to `tried`.
+fn Model.allows(self, tried: Model, reply: Reply) -> Bool {
+  if tried.fault(self) == "breaks_promise" and tried.harm(self) is some((index, promised)) {
+    expect_broken(reply, @firings[index].id, promised, tried.times(index).1)
+  }
+
+  answered(reply, tried.fault(self))
+}
+
 data Studio { kilns: List<Text>, people: List<TestClient> }
 
 fn Model.plan(edit self, studio: Studio, kiln: Int, planned: Int) {
   reply = schedule(studio.kilns[kiln], planned)
   is_taken = @firings.any(it => it.kiln == kiln and it.planned == planned)
   if answered(reply, if is_taken { "time_taken" } else { none }) {
-    @firings.push(Firing { id: reply.text_at("id"), kiln, planned, needs: @needs })
+    @firings.push(Firing {
+      id: reply.text_at("id"),
+      kiln,
+      planned,
+      needs: @needs,
+      held: @holds[kiln],
+    })
+
     @firings.sort_by(it => it.planned)
   }
 }
@@ -100,11 +142,11 @@ fn Model.add(edit self, studio: Studio, owner: Who, index: Int, mm: Int, cm2: In
   }
 
   var tried = copy self
-  tried.firings[index].pieces.push(Glass { path: "", owner, mm, cm2, promised: Int.max_value() })
-  if answered(reply, tried.fault()) {
+  tried.firings[index].pieces.push(Glass { id: "", owner, mm, cm2, promised: Int.max_value() })
+  if @allows(tried, reply) {
     promised = tried.times(index).1 + slack_hours
     expect reply.text_at("promised_pickup") == "{at(promised)}"
-    @firings[index].pieces.push(Glass { path: path_of(reply), owner, mm, cm2, promised })
+    @firings[index].pieces.push(Glass { id: reply.text_at("id"), owner, mm, cm2, promised })
   }
 }
 
@@ -112,12 +154,65 @@ fn Model.withdraw(edit self, studio: Studio, who: Who, index: Int, pick: Int) {
   pieces = @firings[index].pieces
   if pieces.is_empty() { return }
   piece = pieces[pick % pieces.size]
-  reply = studio.people[Int(who)].delete(piece.path)
+  reply = studio.people[Int(who)].delete("/loads/{@firings[index].id}/pieces/{piece.id}")
   if @has_started(index) {
     _ = answered(reply, "already_started")
   } else if answered(reply, if who == :boss or who == piece.owner { none } else { "forbidden" }) {
-    @firings[index].pieces.retain(it => it.path != piece.path)
+    @firings[index].pieces.retain(it => it != piece)
   }
+}
+
+fn Model.move(edit self, studio: Studio, who: Who, index: Int, pick: Int, to: Int) {
+  pieces = @firings[index].pieces
+  if pieces.is_empty() { return }
+  piece = pieces[pick % pieces.size]
+  path = "/loads/{@firings[index].id}/pieces/{piece.id}"
+  reply = move_piece(studio.people[Int(who)], path, @firings[to].id)
+
+  var tried = copy self
+  tried.firings[index].pieces.retain(it => it != piece)
+  tried.firings[to].pieces.push(piece)
+  if to == index {
+    expect reply.status() == 400
+  } else if @has_started(index) {
+    _ = answered(reply, "already_started")
+  } else if who != :boss and who != piece.owner {
+    _ = answered(reply, "forbidden")
+  } else if @has_started(to) {
+    _ = answered(reply, "already_started")
+  } else if @allows(tried, reply) {
+    expect reply.text_at("promised_pickup") == "{at(piece.promised)}"
+    self = tried
+  }
+}
+
+fn Model.hold(edit self, studio: Studio, kiln: Int, until: Int) {
+  expect hold(studio.kilns[kiln], until).status() == 200
+  before = copy self
+  @holds[kiln] = until
+  for i, firing in before.firings {
+    if firing.kiln == kiln and not before.has_started(i) { @firings[i].held = until }
+  }
+}
+
+fn Model.overrun(edit self, index: Int, until: Int) {
+  firing = @firings[index]
+  cycle = firing.pieces.map(it => firing.needs[it.mm - 1]).max() else 0
+  is_overtaken = any i in index + 1..@firings.size {
+    @firings[i].kiln == firing.kiln and @has_started(i)
+  }
+
+  error: Str? = if not @has_started(index) {
+    "not_started"
+  } else if cycle == 0 or is_overtaken {
+    "too_late"
+  } else if until < @times(index).0 + cycle {
+    "too_short"
+  } else {
+    none
+  }
+
+  if answered(overrun(firing.id, until), error) { @firings[index].overrun = until }
 }
 
 fn Model.supply(edit self, needs: [Int]) {
@@ -128,8 +223,8 @@ fn Model.supply(edit self, needs: [Int]) {
   }
 
   // A table can have two faults, and which of them is reported isn't specified.
-  expect reply.status() == if tried.fault() is none { 200 } else { 409 }
-  if tried.fault() is none { self = tried }
+  expect reply.status() == if tried.fault(self) is none { 200 } else { 409 }
+  if tried.fault(self) is none { self = tried }
 }
 
 fn Model.act(edit self, studio: Studio, action: Action) {
@@ -141,6 +236,11 @@ fn Model.act(edit self, studio: Studio, action: Action) {
       @add(studio, who, load % count, mm, hundreds * 100)
     }
     :withdraw(who, load, piece) => if count > 0 { @withdraw(studio, who, load % count, piece) }
+    :move(who, load, piece, to) => if count > 0 {
+      @move(studio, who, load % count, piece, to % count)
+    }
+    :hold(kiln, ahead) => @hold(studio, Int(kiln == 1), @now + 1 + 2 * ahead)
+    :overrun(load, ahead) => if count > 0 { @overrun(load % count, @now + 1 + ahead) }
     :supply(table_number) => @supply(tables[table_number % tables.size])
     :pass(hours) => {
       move_clock(hours * 1h)
@@ -154,9 +254,9 @@ fn Model.act(edit self, studio: Studio, action: Action) {
 }
 
 fn Model.compare(self) {
-  expect @fault() is none
+  expect @fault(self) is none
   board = manager().get("/loads")
-  var unfinished = 0
+  var unfinished = 0, late = List<Text>()
   for i, firing in @firings {
     (starts, ends) = @times(i)
     if ends <= @now { continue }
@@ -169,12 +269,18 @@ fn Model.compare(self) {
     expect board.text_at("{row}.ends") == "{at(ends)}"
     expect board.int_at("{row}.piece_count") == firing.pieces.size
     expect board.int_at("{row}.free_cm2") == shelf_cm2 - firing.pieces.sum(piece => piece.cm2)
+    late_here = firing.pieces.filter(piece => piece.promised < ends).map(piece => piece.id)
+    expect board.int_at("{row}.late_count") == late_here.size
+    late += late_here
   }
 
+  listed = manager().get("/late-pieces")
+  ids = List.filled_by(listed.int_at("pieces.size"), n => listed.text_at("pieces.{n}.id"))
+  expect ids.sorted() == late.sorted()
   expect board.int_at("loads.size") == unfinished
 }
 
-test "the server agrees with a plain model" (actions: Actions) {
+test "the server agrees with a plain model" (is_delayed: Bool, actions: Actions) {
   set_time_limit(5m)
   with_server(() => {
     studio = Studio {
@@ -187,6 +293,7 @@ test "the server agrees with a plain model" (actions: Actions) {
     model.supply(tables[0])
     for planned in [4, 6, 7, 12] { model.plan(studio, 0, planned) }
     for index in [1, 3] { model.add(studio, :ann, index, 2, 400) }
+    if is_delayed { model.hold(studio, 0, 12) }
 
     for action in actions {
       model.act(studio, action)
