@@ -3,7 +3,8 @@
 import tasks
 import server/access_test { Customer }
 import server/request_search
-import server/scenarios { Reply, TestClient, power_loss, start }
+import server/scenarios { Reply, TestClient, move_clock, power_loss, start }
+import ./sample { Sample, expect_run, with_sample }
 import ./studio {
   add_annealer, add_load, add_member, add_piece, at, enroll, holder_of, manager, move_piece,
   path_of, supply_table, with_table,
@@ -30,6 +31,35 @@ test "whatever fails, a booking that was acknowledged is kept, and a retry doesn
   })
 }
 
+test "whatever fails, reports and moves are kept, and a moved piece is in exactly one load" {
+  with_sample(it => {
+    move_clock(3h)
+    _ = simulate(() => tasks.map_index(3, i => send_with_key(it, i)))
+    expect it.bo.get("/pieces").int_at("pieces.size") == 1
+
+    replies = List.filled_by(3, i => send_with_key(it, i))
+    expect replies.all(reply => reply.status() == 200)
+    power_loss()
+    start([])
+    expect_run(it.a, 8, 19)
+    expect_run(it.b, 20, 20)
+    expect_run(it.c, 13, 17)
+
+    // A retry gets the first reply, even once it would be refused.
+    move_clock(12h)
+    for i, reply in replies { expect send_with_key(it, i).body == reply.body }
+  })
+}
+
+fn send_with_key(scene: Sample, number: Int) -> Reply {
+  client = manager().with_header("idempotency-key", "request-{number}")
+  match number {
+    0 => client.put("/annealers/{scene.k}/hold", studio.until(20))
+    1 => client.put("/loads/{scene.a}/overrun", studio.until(19))
+    else => move_piece(client, path_of(scene.bowl), scene.c)
+  }
+}
+
 fn book_with_key(member: TestClient, load: Str) -> Reply {
   add_piece(member.with_header("idempotency-key", load), load, 6)
 }
@@ -39,6 +69,10 @@ fn with_loads(scene: fn()) {
   with_table(() => {
     kiln = add_annealer()
     for hour in [100, 102, 104] { _ = add_load(kiln, hour) }
+
+    // This one has started, so it can overrun.
+    expect add_piece(manager(), add_load(kiln, 1), 6).status() == 201
+    move_clock(2h)
     scene()
   })
 }
@@ -50,8 +84,9 @@ fn set_up_customer(name: Str) -> Customer {
 
   // The piece is tiny, since the other customer's generated requests may have used the shelf.
   board = member.get("/loads")
-  piece = add_piece(member, board.text_at("loads.1.id"), 6, area_cm2: 1)
-  expect move_piece(member, path_of(piece), board.text_at("loads.0.id")).status() == 200
+  piece = add_piece(member, board.text_at("loads.2.id"), 6, area_cm2: 1)
+  expect move_piece(member, path_of(piece), board.text_at("loads.1.id")).status() == 200
+  expect studio.overrun(board.text_at("loads.0.id"), 50).status() == 200
   revoke = manager().new_request("DELETE", "/members/{issued.text_at("id")}/token", "")
   Customer {
     people: [member],
