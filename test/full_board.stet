@@ -55,10 +55,10 @@ fn check_last_start(member: web.Client, expected: Moment) {
   }
 }
 
-fn count_own_pieces(member: web.Client) -> Int {
+fn count_pieces(reader: web.Client, path: Literal) -> Int {
   var count = 0, cursor = ""
   loop {
-    page = member.get_json<Pieces>("/pieces?from={cursor}")
+    page = reader.get_json<Pieces>("/{path}?from={cursor}")
     count += page.pieces.size
     cursor = page.next else return count
   }
@@ -110,6 +110,61 @@ pub fn run(load_count: Int) {
   check_last_start(member, first + (load_count - 1) * 2h)
   saved = member.get_json<Board>("/loads").loads.sum(load => load.piece_count)
   if saved != load_count * pieces_in_load - 1 { panic("a piece is lost") }
-  if count_own_pieces(member) != saved { panic("a piece is on no page") }
+  if count_pieces(member, "pieces") != saved { panic("a piece is on no page") }
+
+  move_to_front(member, loads, first)
+  report_delays(manager, annealer, loads, first)
   if exec.stop(server, :term, 10s) is not :exited(0) { panic("the server didn't stop cleanly") }
+}
+
+fn remove(caller: web.Client, load: Str, piece: Made) {
+  _ = caller.request("/loads/{load}/pieces/{piece.id}", web.Request { method: "DELETE" })
+}
+
+// The first load has room for one piece, and each load takes two hours from `first`.
+fn move_to_front(member: web.Client, loads: [Text], first: Moment) {
+  last = loads[loads.size - 1]
+  remove(member, last, member.get_json<Pieces>("/loads/{last}/pieces").pieces[0])
+  thick = book(member, last, 1_000)
+  began = Clock.monotonic()
+  body = json.object().put("load", loads[0]).finish()
+  _ = member.post_json<Made>("/loads/{last}/pieces/{thick.id}/move", body)
+  timed("a move that delays every load", began)
+  check_last_start(member, first + (loads.size - 1) * 2h + 1h)
+  remove(member, loads[0], thick)
+}
+
+fn report(until: Moment) -> Text { json.object().put("until", "{until}").finish() }
+fn put(body: Str) -> web.Request { web.Request { method: "PUT", body: :json(body) } }
+
+// Gives up the last load for one that starts at once, and then makes all the others late.
+fn report_delays(manager: web.Client, annealer: Str, loads: [Text], first: Moment) {
+  last = loads[loads.size - 1]
+  for piece in manager.get_json<Pieces>("/loads/{last}/pieces").pieces {
+    remove(manager, last, piece)
+  }
+
+  _ = manager.request("/loads/{last}", web.Request { method: "DELETE" })
+  body = json.object().put("annealer", annealer).put("planned_start", "{Clock.now() + 5s}")
+  hot = manager.post_json<Made>("/loads", body.finish()).id
+  _ = book(manager, hot, 999)
+  _ = tasks.sleep(5s)
+
+  var began = Clock.monotonic()
+  _ = manager.request("/loads/{hot}/overrun", put(report(first + 1_000h)))
+  timed("an overrun that makes every load late", began)
+  check_last_start(manager, first + 1_000h + (loads.size - 2) * 2h)
+
+  began = Clock.monotonic()
+  _ = manager.request("/annealers/{annealer}/hold", put(report(first + 2_000h)))
+  timed("a hold that makes them later", began)
+  check_last_start(manager, first + 2_000h + (loads.size - 2) * 2h)
+
+  // The hot load's piece is late too, which makes up for the one that the first load lacks.
+  began = Clock.monotonic()
+  if count_pieces(manager, "late-pieces") != (loads.size - 1) * pieces_in_load {
+    panic("a late piece is on no page")
+  }
+
+  timed("every page of the late list", began)
 }
