@@ -3,11 +3,15 @@
 An HTTP service where a glass studio's members book pieces into shared annealers, without making
 anyone else's promised pickup late.
 
-- A **load** starts at its planned time, or when the load before it in the annealer ends if that's
-  later. It runs the cycle of its thickest piece, and can be changed until it starts.
+- A **load** starts at its planned time, or when its annealer's hold or the load before it ends if
+  that's later. It runs the cycle of its thickest piece, and can be changed until it starts.
 - A **promise** is the end of the load as it stands at the booking, plus the annealer's
   `slack_hours` (6 unless the manager says otherwise). That slack is what lets a thicker piece join.
 - **Capacity** is shelf area, in square centimeters.
+- The manager **reports** a delay as a hold on an annealer, or an overrun of a load that has started.
+- A piece is **late** if its load ends after its promise, which only a report can cause. A booking, a
+  table or a move is refused if it **harms** a promise: if a piece would be ready after both its
+  promise and its present ready time.
 
 ## Running it
 
@@ -51,16 +55,20 @@ refused with 409, and the reply says which promise is in the way, though not who
 
 | Route | Who | What it does |
 |-|-|-|
-| `GET /loads` | members | The board: each load that isn't done, with its times and free shelf |
+| `GET /loads` | members | The board: each load that isn't done, with its times, free shelf and `late_count` |
 | `POST /loads/:id/pieces` | members | Books `{label, thickness_mm, area_cm2}`, and gives its `promised_pickup` |
 | `DELETE /loads/:id/pieces/:piece` | its owner | Withdraws a piece |
-| `GET /pieces` | members | Your own pieces, latest load first |
+| `POST /loads/:id/pieces/:piece/move` | its owner | Moves a piece to the waiting `{load}`, with its promise |
+| `GET /pieces` | members | Your own pieces, latest load first, and whether each is `late` |
 | `GET /loads/:id/pieces` | members | Your pieces in a load. The manager sees them all |
-| `GET /annealers`, `GET /cooling-table` | members | The studio's setup |
+| `GET /annealers`, `GET /cooling-table` | members | The studio's setup, with each annealer's `held_until` |
 | `POST /annealers`, `PUT /annealers/:id` | manager | Adds or replaces `{name, capacity_cm2, slack_hours}` |
 | `PUT /cooling-table` | manager | Replaces the table, for waiting loads too |
 | `POST /loads` | manager | Schedules `{annealer, planned_start}` |
 | `DELETE /loads/:id` | manager | Cancels an empty load |
+| `PUT /annealers/:id/hold` | manager | No waiting load there starts before `{until}` |
+| `PUT /loads/:id/overrun` | manager | This started load ends at `{until}`, even if it was called done |
+| `GET /late-pieces` | manager | The late pieces that aren't done, soonest ready first, with `owner_name` |
 | `POST /members`, `GET /members` | manager | Adds `{name}` and shows their token once, or lists members |
 | `POST /members/:id/token`, `DELETE /members/:id/token` | manager | Replaces or revokes a token |
 | `GET /healthz` | anyone | Says whether the server is ready |
@@ -73,32 +81,38 @@ twice, so a retry of a write that made one gets 409 `already_done`. Replace that
 another.
 
 An error is `{error, message}`, and the board's own 409s are `breaks_promise`, `no_room`,
-`too_thick`, `already_started`, `not_empty`, `time_taken`, `has_loads` and `too_many`. One with the
-code `conflict` is for a load that missed a new table or capacity before the clock was set back.
+`too_thick`, `already_started`, `not_empty`, `time_taken`, `has_loads` and `too_many`, and for an
+overrun `not_started`, `too_late` and `too_short`. One with the code `conflict` is for a load that
+missed a new table, capacity or hold before the clock was set back.
 
 ## What's proved, and what isn't
 
-**Proved of every load** (src/load.stet): it ends by the promise of each piece in it, it runs for
-the hours of the piece that needs longest, it doesn't start before its planned time, and its pieces
-fit the capacity that it was scheduled with.
+**Proved of every load** (src/load.stet): it runs for the hours of the piece that needs longest, or
+until its overrun if that's later. It doesn't start before its planned time or the hold that it was
+given, and its pieces fit the capacity that it was scheduled with.
 
 **Proved of the saved data, for every route,** including any that's added later (`State.rules` in
 src/state.stet, and src/invariants.stet):
 - A piece stays in its load, with its owner, label, size and promise, unless the change withdraws
-  that very piece. So no booking, cancellation or new table can lose one.
-- A member adds and withdraws only their own pieces, and only the manager changes the setup.
-- An annealer's loads never overlap, and each starts at its planned time or as an earlier one ends.
-- A load that has started doesn't change.
+  that very piece, or moves it with all of those to another load. So nothing else can lose one.
+- A member adds, moves and withdraws only their own pieces, and only the manager changes the setup
+  or reports a delay.
+- No change but a report makes a piece late, or makes a late one later.
+- An annealer's loads never overlap.
+- Each load starts at its planned time, or as its hold or an earlier load ends.
+- No change starts a load in the past. One that has started doesn't change, except for its end, by a
+  report.
 - Each piece in a waiting load has the hours that the table in force gives it, and the load has its
-  annealer's capacity.
+  annealer's capacity and hold.
 
-The last three are proved from a new studio onward, and nothing checks data that's already on the
+The last five are proved from a new studio onward, and nothing checks data that's already on the
 disk against them.
 
-**The last two rely on the machine's clock.** If it's set back past a load's start, that load counts
-as waiting again, so its pieces and its cycle can be changed even if the kiln is hot. If it missed a
-new table or capacity meanwhile, it keeps the old one, and the board gives no warning. So after
-setting the clock back, send the table again and check the loads that had started.
+**The last three rely on the machine's clock.** If it's set back past a load's start, that load
+counts as waiting again, so its pieces and its cycle can be changed even if the kiln is hot. If it
+missed a new table, capacity or hold meanwhile, it keeps the old one, and the board gives no warning.
+So after setting the clock back, send the table and any hold again, and check the loads that had
+started.
 
 **Proved of a booking, a withdrawal and a new table** (src/queue.stet, src/schedule.stet,
 src/cooling.stet):
@@ -107,16 +121,26 @@ src/cooling.stet):
   end of its load plus its annealer's slack.
 - The queue that's worked on is the load and all the later ones in its annealer.
 - A piece that's on the table and has room is taken if any timing of that queue, in the same order,
-  would keep the promises. The limit of 200 pieces comes before that.
+  would harm no promise. The limit of 200 pieces comes before that.
 - A queue takes a new table that covers its pieces, on the same terms.
 - No promise stops a piece's owner or the manager from withdrawing it from a waiting load. Only the
   check on cycles (below) can, and only after the clock is set back.
-- A `breaks_promise` refusal is about a load in the queue that really would be late. It has the
+- A `breaks_promise` refusal is about a load in the queue that really would harm one. It has the
   earliest promise in that load, and the time at which the load would have ended.
 
 Those on what's taken or refused are claims about one queue. That the route passes on the queue's
 answer is only tested, though `State.book` is proved to take a piece that fits its load's shelf and
 present cycle.
+
+**Proved of a report and a move** (src/reports.stet, src/moves.stet, src/queue.stet):
+- A report changes no piece. A hold is saved with the time that it was given, and an overrun ends its
+  load at that time.
+- An overrun is refused just when the load is waiting or empty, a later one has started, or the time
+  is too short for its cycle.
+- A moved piece leaves its old load and joins the new one, and no other load gains or loses a piece.
+- A queue takes a moved piece that's on the table and has room, unless that would harm a promise.
+
+Which refusal either of them gets, and the load and times that a move's names, are only tested.
 
 **Proved about privacy** (src/privacy.stet): a load's entry on the board is the same whatever its
 pieces' ids, owners and labels are. A booking's `breaks_promise` refusal doesn't depend on them
@@ -128,14 +152,15 @@ how a handler reads a request, turns a failure into a status and writes its repl
 out a panic, which fails its request and saves nothing.
 
 **Checked on every write,** which is undone if it fails: no piece is lost or changed, who may change
-what, no overlap, no change to a load that has started, the thickest piece's cycle and the capacity.
-In a load that missed a table or capacity, the last two only stop a change from making it worse.
-That a new piece doesn't take the id of another, with a different promise, is only checked.
+what, no harm to a promise but by a report, no overlap, no change to a started load but an overrun,
+the thickest piece's cycle and the capacity. In a load that missed a table or capacity, the last two
+only stop a change from making it worse. That a new piece doesn't take the id of another, with a
+different promise, is only checked.
 
-**Only tested:** sign-in, the replies, that a member's lists have only their own pieces, that the
-route takes a table which every annealer's queue takes, that a valid load can be scheduled or
-canceled, a clock that's set back, requests at the same moment, and that a booking survives a crash,
-a power loss or a full disk. src/privacy.tests runs the server twice, with a piece's owner or label
-changed, and compares what another member gets from every route. The server is also compared with a
-plain model of the spec on generated actions, and slow/largest.stet runs it with 100,000 pieces
-booked.
+**Only tested:** sign-in, the replies, the late list and counts, that a member's lists have only
+their own pieces, that the route takes a table which every annealer's queue takes, that a valid load
+can be scheduled or canceled, a clock that's set back, requests at the same moment, and that a
+booking, a report or a move is safe to retry and survives a crash, a power loss or a full disk.
+src/privacy.tests runs the server twice, with a piece's owner or label changed, and compares what
+another member gets from every route, after a move too. The server is also compared with a plain
+model of the spec on generated actions, and slow/largest.stet runs it with 100,000 pieces booked.
