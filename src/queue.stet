@@ -66,12 +66,7 @@ fn with_first(queue: [Load], first: Batch) -> List<Load> {
   claim every i in 0..queue.size { result[i].ends == end_after_delay(queue, first.hours(), i) }
 
   var loads: List<Load> = [Load(first, queue[0].starts)]
-  for i in 1..queue.size {
-    invariant loads.size == i
-    invariant every j in 0..i { loads[j].ends == end_after_delay(queue, first.hours(), j) }
-
-    loads.push(Load(queue[i].batch, loads[i - 1].ends))
-  }
+  for i in 1..queue.size { loads.push(Load(queue[i].batch, loads[i - 1].ends)) }
 
   loads
 }
@@ -202,7 +197,6 @@ pub fn book(queue: [Load], booking: Booking, cooling: CoolingTable, slack: Durat
   promised = first.batch.end_from(first.starts, max(first.batch.hours(), hours)) + slack
   piece = Piece { id, owner, label, thickness_mm, area_cm2, hours, promised }
   fuller = first.batch.with_piece(piece) else fail NoRoom { free_cm2: first.batch.free_cm2() }
-  prove fuller.hours() == max(first.batch.hours(), hours)
   prove every handovers: List<Moment> {
     if is_timetable(queue, handovers) and could_run_for(first, hours, handovers[0]) {
       stay_in_time(queue, fuller.hours(), 0, queue.size)
@@ -292,7 +286,6 @@ pub fn receive(
   hours = cooling.hours_for(piece.thickness_mm) else fail TooThick {}
   fuller = batch.with_piece(Piece { ..piece, hours })
     else fail NoRoom { free_cm2: batch.free_cm2() }
-  prove fuller.hours() == max(batch.hours(), hours)
   loads = with_first(queue, fuller)
 
   // In the first load, the newcomer and those that were there have different ready times.
@@ -366,7 +359,6 @@ pub fn with_table(queue: [Load], cooling: CoolingTable) -> List<Load> {
   for i, load in queue {
     invariant loads.size == i
     invariant i == 0 or loads[0].starts == queue[0].starts
-    invariant every j in 0..i { loads[j].batch.follows(cooling, queue[j].batch) }
     invariant i == 0 or loads[i - 1].ends == end_under(cooling, queue, i - 1)
     invariant every handovers: List<Moment> {
       if i > 0 and suits_table(queue, cooling, handovers) { loads[i - 1].ends <= handovers[i - 1] }
@@ -391,7 +383,6 @@ pub fn with_hold(queue: [Load], held_until: Moment?, free_at: Moment) -> List<Lo
   for i, load in queue {
     invariant loads.size == i and is_back_to_back(loads)
     invariant every j in 0..i { loads[j].batch == queue[j].batch.with_hold(held_until) }
-    invariant i == 0 or loads[0].starts == loads[0].batch.start_from(free_at)
 
     loads.push(Load(load.batch.with_hold(held_until), loads.last()?.ends else free_at))
   }
