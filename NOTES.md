@@ -1,10 +1,11 @@
 # Notes
 
 ## Open questions about the spec
-- **What becomes of a report if the clock is set back past a load's start?** The ticket keeps the two
-  rules on the clock, and neither mentions reports. An overrun stays, since the glass may be hot. A
-  hold that came after the load started is missed, as a table is, until the manager sends it again.
-  "Other rules" has the details. The alternative is to make a start final, which was turned down.
+- **When does a load start if its hold is lifted after its planned start?** The ticket moves it back
+  to its planned start, but that's in the past, and would count hours of cooling that its glass never
+  had. Rules 2 and 3 outrank the ticket, so it starts at the moment of the lift, if its annealer is
+  free. It then takes no more changes, and lapses if it's empty. A manager who needs time to load it
+  can shorten the hold instead.
 
 ## Rules that must always hold
 1. My promise never changes. Only the manager's report of a delay can make my piece late, or make it
@@ -16,11 +17,14 @@
 4. Nobody but me or the manager can withdraw or move my piece, and it never leaves a started load.
 5. A load never holds more than fits in its annealer, and I'm not turned away from one that can take
    my piece.
-6. Only the manager sets up annealers, schedules loads, supplies the table, reports delays and hands
-   out tokens.
-7. A booking, a report or a move that was acknowledged is never lost. A moved piece is always in
-   exactly one load.
+6. Only the manager sets up annealers, schedules loads, supplies the table, reports delays, lifts
+   holds and hands out tokens.
+7. A booking, a report, a lift or a move that was acknowledged is never lost. A moved piece is always
+   in exactly one load.
 8. No other member learns that a piece is mine, or what its label is, even if it's moved.
+9. Lifting a hold never changes my promise, and never makes my piece ready later.
+10. A load runs no longer than its cycle, unless the manager reports an overrun. It starts no later
+    than its planned start, its hold and the load before it require.
 
 ## Other rules
 - Thickness is in whole millimeters, so round up. One between two rows takes the thicker row, and
@@ -33,8 +37,8 @@
 - A booking, a table or a move harms a promise if a piece would be ready after both its promise and
   its present ready time. Lateness never stops a withdrawal.
 - Loads start by the clock, subject to holds. Members have no quota.
-- A report replaces the last one for its annealer or load, and can't be deleted. To lift a hold, send
-  one that ends in a moment.
+- A report replaces the last one for its annealer or load. A hold can be lifted, but an overrun can
+  only be corrected.
 - A hold keeps empty loads waiting too. Once one has lapsed, the load before it can't overrun.
 - A report's or a move's 400 comes before its 404 and its 409s, and a move's comes before its 403.
 - A moved piece gets the hours of the table in force, and comes last in its new load.
@@ -59,6 +63,8 @@
 - If such a load missed a hold, it keeps its start until the manager sends the hold again. Until
   then, scheduling a load ahead of it gets 409. If it had overrun, it ends no sooner than was
   reported, unless it's empty.
+- A lifted hold stays lifted if the clock is set back. The loads that it held still start no sooner
+  than the moment of the lift, until the manager holds the annealer again and lifts that.
 - A request's body may be 64 KiB, which holds a table of 1,000 rows unless it's deeply indented.
 - The limits are 100 annealers, 500 loads that aren't done, 200 pieces in a load, starts up to 3,650
   days ahead, 1,000 mm, 10,000 hours of cooling, 720 hours of slack, 1,000,000 cm², and 100 bytes in
