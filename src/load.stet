@@ -46,12 +46,24 @@ pub fn Batch.with_overrun(self, until: Moment) -> Batch { Batch { ..self, overru
 
 // Returns the soonest that it may start, in an annealer that's free at that time.
 pub fn Batch.start_from(self, free_at: Moment) -> Moment {
+  claim @planned <= result and free_at <= result
+  claim if @held_until is some(until) { until <= result }
+
+  // **No needless wait.** It waits for one of those three, and not a moment longer.
+  claim result == @planned or result == free_at or @held_until == result
+
   max(max(@planned, free_at), @held_until else free_at)
 }
 
 // Returns when it would end, given a start and a cycle. An empty batch takes no time, even if it
 // had overrun before the clock was set back.
 pub fn Batch.end_from(self, starts: Moment, hours: Int) -> Moment {
+  claim starts + hours * 1h <= result
+  claim if hours > 0 and @overrun is some(until) { until <= result }
+
+  // **No needless cooling.** It ends as its cycle does, or else just when it was reported to.
+  claim result == starts + hours * 1h or (hours > 0 and @overrun == result)
+
   cooled = starts + hours * 1h
   if hours > 0 and @overrun is some(until) { max(cooled, until) } else { cooled }
 }
@@ -116,7 +128,11 @@ pub type Load { pub readonly batch: Batch, pub readonly starts: Moment, pub read
   // **Nothing cracks.** Every piece is in the annealer for as long as it needs.
   claim every piece in @batch.pieces { @starts + piece.hours * 1h <= @ends }
 
-  // It never starts before the time that the manager gave, or runs for longer than it has to.
+  // **It runs no longer than its cycle,** unless it has pieces and ends just as its overrun does.
+  claim @ends == @starts + @batch.hours() * 1h
+    or (not @batch.pieces.is_empty() and @batch.overrun == @ends)
+
+  // It never starts before the time that the manager gave, and its start decides its end.
   claim @batch.planned <= @starts and @ends == @batch.end_from(@starts, @batch.hours())
 
   // It never starts during its hold.
@@ -147,6 +163,11 @@ pub spec fn Batch.can_wait(self, ready: Moment, ends: Moment) -> Bool {
 
 // Runs the batch as soon as it may start.
 pub fn Load.new(take batch: Batch, free_at: Moment) -> Load {
+  claim result.batch == batch and free_at <= result.starts
+  claim result.starts == batch.planned
+    or result.starts == free_at
+    or batch.held_until == result.starts
+
   starts = batch.start_from(free_at)
   ends = batch.end_from(starts, batch.hours())
   Load { batch, starts, ends }

@@ -5,6 +5,12 @@ test "a load runs the cycle of its thickest piece, wherever that's listed" {
   expect Load(batch(10, pieces), hour(0)).ends == hour(26)
 }
 
+test "a long cycle gets its hours and no more" {
+  hours = each(100, 101, 10_000)
+  thick = Piece { ..piece("a", 4, 99), hours }
+  expect Load(batch(10, [thick]), hour(0)).ends == hour(10 + hours)
+}
+
 test "a load waits for the annealer, and an empty one takes no time" {
   load = Load(batch(10, []), hour(12))
   expect load.starts == hour(12) and load.ends == hour(12)

@@ -116,6 +116,13 @@ pub State is saved_state.Stored {
 
     tx.guard_rule("a load that has started can only overrun", only_waiting)
 
+    same_overruns = is_report or loads.all_changes(before.loads, (_, was, now) => {
+      now is not some(load) or load.batch.overrun == was?.batch.overrun
+    })
+
+    kept_overruns = tx.keeps_rule("only a report changes an overrun", same_overruns)
+    proved require kept_overruns
+
     in_turn = loads.all_changes(before.loads, (_, _, now) => {
       now is not some(load) or after.is_clear_of_neighbors(load)
     })

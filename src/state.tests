@@ -207,6 +207,17 @@ test "only a report changes a started load, and then only its end, to a time ahe
   }
 }
 
+test "only a report changes an overrun" {
+  (reports, expected) = each((1, none), (0, some("only a report changes an overrun")))
+  longer = Load(batch(10, [piece("vase", 4, 99)]).with_overrun(hour(15)), hour(0))
+  broken = broken_rule(with_load(10), "manager", state => {
+    state.loads.put("a", longer)
+    state.reports = reports
+  })
+
+  expect broken == expected
+}
+
 // Returns the rule that stops a move of the vase which leaves these pieces in the two loads.
 fn move_vase(left: [Piece], joined: [Piece], planned: Int = 20) -> Text? {
   var before = with_load(10)
