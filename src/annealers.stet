@@ -28,13 +28,12 @@ data AnnealerList is Json { annealers: List<AnnealerView> }
 
 pub fn view(id: Str, annealer: Annealer, now: Moment) -> AnnealerView {
   Annealer { name, capacity_cm2, slack_hours, held_until } = annealer
-  is_held = held_until is some(until) and now < until
   AnnealerView {
     id,
     name,
     capacity_cm2,
     slack_hours,
-    held_until: if is_held { held_until } else { none },
+    held_until: if annealer.is_held(now) { held_until } else { none },
   }
 }
 

@@ -1,4 +1,4 @@
-// The routes by which the manager reports delays.
+// The routes by which the manager reports delays, and lifts holds.
 import error
 import json { Json }
 import server/http { Request, Response }
@@ -10,6 +10,7 @@ import ./state { database }
 
 pub fn add_routes(edit router: http.Router<Text>) {
   router.write("PUT /annealers/:id/hold", hold)
+  router.write("DELETE /annealers/:id/hold", lift_hold)
   router.write("PUT /loads/:id/overrun", overrun)
 }
 
@@ -22,6 +23,13 @@ fn hold(manager: Manager, request: Request, id: Str, report: Report) -> Response
     board.check_upcoming("until", report.until, tx.now)
     _ = error.found(state.annealers.get(id))
     http.json_of(200, annealers.view(id, state.hold(id, report.until, tx.now), tx.now))
+  })
+}
+
+fn lift_hold(manager: Manager, request: Request, id: Str) -> Response {
+  database.write(request, manager, (state, tx) => {
+    _ = error.found(state.annealers.get(id))
+    http.json_of(200, annealers.view(id, state.lift_hold(id, tx.now), tx.now))
   })
 }
 

@@ -26,7 +26,8 @@ pub type Batch {
   pub readonly capacity_cm2: Area,
   pub readonly planned: Moment,
   pub readonly pieces: List<Piece>,
-  pub readonly held_until: Moment? = none,  // its annealer's hold, for as long as it's waiting
+  // when the last hold that it was given ends, or was lifted
+  pub readonly held_until: Moment? = none,
   pub readonly overrun: Moment? = none,  // the end that the manager reported, once it had started
 }
   // **It fits.** The pieces never take more shelf than the annealer has.

@@ -94,7 +94,7 @@ fn set_up_customer(name: Str) -> Customer {
     staff_only: [
       "/members/*",
       "GET /late-pieces",
-      "POST PUT /annealers/*",
+      "POST PUT DELETE /annealers/*",
       "PUT /cooling-table",
       "POST /loads",
       "DELETE /loads/:id",

@@ -1,4 +1,5 @@
-// Saves the manager's reports of delays, which are the only changes that may make a piece late.
+// Saves the manager's reports of delays, which are the only changes that may make a piece late,
+// and lifts holds.
 part of state
 
 // Whether every load is still there with the same pieces, and none has been added.
@@ -31,8 +32,21 @@ pub fn State.hold(edit self, id: Str, until: Moment, now: Moment) -> Annealer {
   held
 }
 
+// Takes off the annealer's hold, if one lies ahead, and returns the annealer.
+pub fn State.lift_hold(edit self, id: Str, now: Moment) -> Annealer {
+  annealer = @annealers.get(id) else panic("the caller has found it")
+  if not annealer.is_held(now) { return annealer }
+
+  // For the loads, the hold ends now, so one that's overdue starts now and not in the past. The
+  // annealer forgets it altogether, or it would come back if the clock were set back.
+  lifted = Annealer { ..annealer, held_until: none }
+  @hold_loads(id, now, now)
+  @annealers.put(id, lifted)
+  lifted
+}
+
 fn State.hold_loads(edit self, annealer: Str, until: Moment, now: Moment) {
-  proved require now < until
+  proved require now <= until
   claim @differs_only_in_loads(old self) and @only_changes_times(old self)
   claim if (old self).runs_in_turn() { @runs_in_turn() and @only_changes_waiting(old self, now) }
   claim if (old self).runs_in_turn() and (old self).has_no_gaps() { @has_no_gaps() }

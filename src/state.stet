@@ -15,13 +15,15 @@ pub const manager_role = 1
 pub type SlackHours = Int where 0 <= it <= 720
 
 // A promise is the end of the load, as it stands at the booking, plus `slack_hours`.
-// `held_until` is the last hold that was reported, which may be over.
+// `held_until` is the last hold that was reported, which may be over. It's none if that was lifted.
 pub data Annealer {
   name: Name,
   capacity_cm2: Area,
   slack_hours: SlackHours,
   held_until: Moment? = none,
 }
+
+pub fn Annealer.is_held(self, now: Moment) -> Bool { @held_until is some(until) and now < until }
 
 // A member whose token was revoked keeps their row, since their pieces still name them.
 pub data Member { name: Name, token_hash: Text? }
@@ -100,6 +102,9 @@ pub State is saved_state.Stored {
     State { annealers, members, cooling, loads, last_withdrawn, last_move: _, reports } = after
     move = after.move_since(before)
     is_report = reports != before.reports
+    is_lift = not annealers.all_changes(before.annealers, (_, was, now) => {
+      was?.held_until is none or now?.held_until is not none
+    })
 
     same_setup = annealers.all_changes(before.annealers, (_, _, _) => false)
       and members.all_changes(before.members, (_, _, _) => false)
@@ -110,9 +115,16 @@ pub State is saved_state.Stored {
       tx.keeps_rule("only the manager sets up the studio", tx.role >= manager_role or same_setup)
     proved require kept_setup
 
-    only_waiting = loads.all_changes(before.loads, (_, was, now) => {
+    // A lift starts a load that's overdue at once. Any other new start is still to come.
+    starts_ahead = loads.all_new_values(
+      before.loads,
+      load => load.starts,
+      starts => tx.now < starts or (is_lift and starts == tx.now),
+    )
+
+    only_waiting = starts_ahead and loads.all_changes(before.loads, (_, was, now) => {
       was is not some(load) or tx.now < load.starts or (is_report and is_overrun(load, now, tx.now))
-    }) and loads.all_new_values(before.loads, load => load.starts, starts => tx.now < starts)
+    })
 
     tx.guard_rule("a load that has started can only overrun", only_waiting)
 

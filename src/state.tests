@@ -238,3 +238,23 @@ test "a moved piece has to arrive as it left, and unharmed" {
   expect move_vase([piece("bowl", 4, 99)], [vase]) == stays_booked
   expect move_vase([], [vase], planned: 96) == no_later
 }
+
+// Returns the rule that stops a lift which leaves Ann's load like this. It was planned for hour -5,
+// and is held until 20.
+fn lift_leaving(user: Str, lifted: Load) -> Text? {
+  var before = with_load(-5)
+  _ = before.hold("kiln", hour(20), hour(-9))
+  broken_rule(before, user, state => {
+    state.annealers.put("kiln", kiln)
+    state.loads.put("a", lifted)
+  })
+}
+
+fn vase_from(starts: Moment) -> Load { Load(batch(-5, [piece("vase", 4, 99)]), starts) }
+
+test "only the manager lifts a hold, which may start a load now, but not in the past" {
+  expect lift_leaving("manager", vase_from(hour(0))) is none
+  expect lift_leaving("ann", vase_from(hour(0))) == "only the manager sets up the studio"
+  expect lift_leaving("manager", vase_from(hour(0) - 1us))
+    == "a load that has started can only overrun"
+}

@@ -71,6 +71,8 @@ pub fn hold(annealer: Str, hour: Int) -> Reply {
   manager().put("/annealers/{annealer}/hold", until(hour))
 }
 
+pub fn lift_hold(annealer: Str) -> Reply { manager().delete("/annealers/{annealer}/hold") }
+
 pub fn overrun(load: Str, hour: Int) -> Reply {
   manager().put("/loads/{load}/overrun", until(hour))
 }

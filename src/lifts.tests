@@ -1,0 +1,133 @@
+// Scenes in which the manager lifts a hold.
+import sim
+import server/scenarios { Reply, checkpoint, kill, move_clock, start }
+import ./sample { expect_run, shown, with_sample }
+import ./studio { add_piece, at, hold, lift_hold, manager, overrun, path_of, schedule }
+
+with scenarios
+
+fn expect_lifted(annealer: Str) {
+  reply = lift_hold(annealer)
+  expect reply.status() == 200 and reply.text_at("id") == annealer
+  expect reply.json_at("held_until") == "null" and manager().get("/annealers").contains(reply.body)
+}
+
+fn lift_with_key(annealer: Str) -> Reply {
+  manager().with_header("idempotency-key", "lift").delete("/annealers/{annealer}/hold")
+}
+
+fn count_late() -> Int { manager().get("/late-pieces").int_at("pieces.size") }
+
+test "a lift puts the loads back, and outlasts a crash" {
+  with_sample(it => {
+    expect hold(it.k, 15).status() == 200 and count_late() == 2
+    expect_lifted(it.k)
+    for _ in 0..2 {
+      expect_run(it.a, 8, 12)
+      expect_run(it.b, 12, 16)
+      expect shown(it.a, "late_count") == "0" and shown(it.b, "late_count") == "0"
+      expect count_late() == 0 and it.ann.get("/pieces").contains(it.vase.body)
+      kill()
+      start([])
+    }
+
+    expect schedule(it.k, 7).text_at("starts") == "{at(7)}"
+  })
+}
+
+test "a lift needs the manager and an annealer, and leaves other annealers held" {
+  with_sample(it => {
+    other = hold(it.j, 20)
+    expect hold(it.k, 15).status() == 200 and other.text_at("held_until") == "{at(20)}"
+    expect it.ann.delete("/annealers/{it.k}/hold").status() == 403
+    expect_run(it.a, 15, 19)
+    expect lift_hold("nowhere").status() == 404
+
+    expect_lifted(it.k)
+    expect it.ann.get("/annealers").contains(other.body)
+    expect_run(it.c, 20, 20)
+  })
+}
+
+test "a lift changes nothing if there was no hold, or it's over" {
+  with_sample(it => {
+    if each(false, true) {
+      expect hold(it.k, 9).status() == 200
+      move_clock(4h)
+    }
+
+    before = manager().get("/loads").body
+    expect_lifted(it.k)
+    expect manager().get("/loads").body == before
+  })
+}
+
+test "a promise that was made during a hold stays after the lift" {
+  with_sample(it => {
+    expect hold(it.k, 15).status() == 200
+    expect add_piece(it.bo, it.a, 6).text_at("promised_pickup") == "{at(25)}"
+    expect_lifted(it.k)
+
+    cup = it.bo.get("/loads/{it.a}/pieces")
+    expect cup.text_at("pieces.0.expected_ready") == "{at(12)}"
+    expect cup.text_at("pieces.0.promised_pickup") == "{at(25)}"
+    expect add_piece(it.bo, it.a, 6).text_at("promised_pickup") == "{at(18)}"
+  })
+}
+
+test "a lift leaves a started load and its overrun alone" {
+  with_sample(it => {
+    move_clock(3h)
+    expect overrun(it.a, 13).status() == 200 and hold(it.k, 20).status() == 200
+    expect count_late() == 1
+    expect_lifted(it.k)
+    expect_run(it.a, 8, 13)
+    expect_run(it.b, 13, 17)
+    expect shown(it.a, "status") == "cooling" and count_late() == 0
+  })
+}
+
+test "a retried lift leaves a newer hold in place, even if the first had nothing to lift" {
+  with_sample(it => {
+    if each(true, false) { expect hold(it.k, 15).status() == 200 }
+    first = lift_with_key(it.k)
+    held = hold(it.k, 14)
+    retry = lift_with_key(it.k)
+    expect first.status() == 200 and retry.status() == 200 and retry.body == first.body
+    expect held.text_at("held_until") == "{at(14)}" and it.ann.get("/annealers").contains(held.body)
+    expect_run(it.a, 14, 18)
+  })
+}
+
+test "a load whose planned start has passed starts at the lift, and gets its whole cycle" {
+  sim.set_max_delay(0ms)  // so that the lift happens just as it's sent
+  with_sample(it => {
+    expect hold(it.k, 15).status() == 200 and hold(it.j, 15).status() == 200
+    move_clock(8h)
+    lifted = Moment.from_ms(checkpoint().at)
+    for annealer in [it.k, it.j] { expect_lifted(annealer) }
+    expect shown(it.a, "starts") == "{lifted}" and shown(it.a, "ends") == "{lifted + 4h}"
+    expect shown(it.b, "starts") == "{lifted + 4h}" and shown(it.b, "ends") == "{lifted + 8h}"
+    expect shown(it.a, "status") == "cooling" and shown(it.c, "status") is none
+    expect it.ann.delete(path_of(it.vase)).text_at("error") == "already_started"
+  })
+}
+
+test "a lifted hold doesn't come back when the clock is set back" {
+  sim.set_max_delay(0ms)  // so that the lift happens just as it's sent
+  with_sample(it => {
+    before = manager().get("/annealers").body
+    expect hold(it.k, 15).status() == 200
+    move_clock(4h)
+    lifted = Moment.from_ms(checkpoint().at)
+    expect_lifted(it.k)
+    move_clock(-4h)
+    expect manager().get("/annealers").body == before
+    expect schedule(it.k, 7).text_at("starts") == "{at(7)}"
+    expect shown(it.a, "starts") == "{lifted}"
+
+    expect hold(it.k, 15).status() == 200
+    expect_lifted(it.k)
+    expect_run(it.a, 8, 12)
+  })
+}
