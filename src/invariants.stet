@@ -68,7 +68,7 @@ spec fn State.is_up_to_date(self, now: Moment) -> Bool {
       goes_by(@cooling, load)
         and @annealers.row(load.batch.annealer) is some(annealer)
         and annealer.capacity_cm2 == load.batch.capacity_cm2
-        and annealer.held_until == load.batch.held_until
+        and has_hold(load, annealer.held_until, now)
     }
   }
 }
@@ -77,9 +77,15 @@ spec fn State.is_up_to_date(self, now: Moment) -> Bool {
 spec fn State.misses_no_hold(self, now: Moment) -> Bool {
   every id: Text {
     if @loads.row(id) is some(load) and now < load.starts {
-      @annealers.row(load.batch.annealer)?.held_until == load.batch.held_until
+      has_hold(load, @annealers.row(load.batch.annealer)?.held_until, now)
     }
   }
+}
+
+// After a lift the annealer has no hold, and its loads have one that's over.
+spec fn has_hold(load: Load, held_until: Moment?, now: Moment) -> Bool {
+  load.batch.held_until == held_until
+    or (held_until is none and load.batch.held_until is some(lifted) and lifted <= now)
 }
 
 spec fn goes_by(cooling: CoolingTable, load: Load) -> Bool {

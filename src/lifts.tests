@@ -1,7 +1,7 @@
 // Scenes in which the manager lifts a hold.
-import sim
-import server/scenarios { Reply, checkpoint, kill, move_clock, start }
-import ./sample { expect_run, shown, with_sample }
+import tasks
+import server/scenarios { Reply, kill, move_clock, power_loss, start }
+import ./sample { expect_broken, expect_run, lift_and_time, shown, with_sample }
 import ./studio { add_piece, at, hold, lift_hold, manager, overrun, path_of, schedule }
 
 with scenarios
@@ -100,12 +100,11 @@ test "a retried lift leaves a newer hold in place, even if the first had nothing
 }
 
 test "a load whose planned start has passed starts at the lift, and gets its whole cycle" {
-  sim.set_max_delay(0ms)  // so that the lift happens just as it's sent
   with_sample(it => {
     expect hold(it.k, 15).status() == 200 and hold(it.j, 15).status() == 200
     move_clock(8h)
-    lifted = Moment.from_ms(checkpoint().at)
-    for annealer in [it.k, it.j] { expect_lifted(annealer) }
+    lifted = lift_and_time(it.k)
+    expect_lifted(it.j)
     expect shown(it.a, "starts") == "{lifted}" and shown(it.a, "ends") == "{lifted + 4h}"
     expect shown(it.b, "starts") == "{lifted + 4h}" and shown(it.b, "ends") == "{lifted + 8h}"
     expect shown(it.a, "status") == "cooling" and shown(it.c, "status") is none
@@ -114,13 +113,11 @@ test "a load whose planned start has passed starts at the lift, and gets its who
 }
 
 test "a lifted hold doesn't come back when the clock is set back" {
-  sim.set_max_delay(0ms)  // so that the lift happens just as it's sent
   with_sample(it => {
     before = manager().get("/annealers").body
     expect hold(it.k, 15).status() == 200
     move_clock(4h)
-    lifted = Moment.from_ms(checkpoint().at)
-    expect_lifted(it.k)
+    lifted = lift_and_time(it.k)
     move_clock(-4h)
     expect manager().get("/annealers").body == before
     expect schedule(it.k, 7).text_at("starts") == "{at(7)}"
@@ -129,5 +126,40 @@ test "a lifted hold doesn't come back when the clock is set back" {
     expect hold(it.k, 15).status() == 200
     expect_lifted(it.k)
     expect_run(it.a, 8, 12)
+  })
+}
+
+test "a booking that races with a lift is refused before it, or promised by the times after it" {
+  with_sample(it => {
+    expect hold(it.k, 15).status() == 200
+    (booked, lifted) =
+      simulate(only: [], () => tasks.all(() => add_piece(it.bo, it.a, 12), () => lift_hold(it.k)))
+
+    expect lifted.status() == 200 and count_late() == 0
+    if booked.status() == 201 {
+      expect booked.text_at("promised_pickup") == "{at(22)}"
+      expect_run(it.b, 16, 20)
+    } else {
+      expect_broken(booked, it.a, 18, 23)
+      expect_run(it.b, 12, 16)
+    }
+  })
+}
+
+test "whatever fails, a lift is saved whole or not at all, and is kept if it was acknowledged" {
+  with_sample(it => {
+    held = hold(it.k, 15)
+    reply = simulate(() => lift_with_key(it.k))
+    power_loss()
+    start([])
+    if it.ann.get("/annealers").contains(held.body) {
+      expect reply.end is not :status(200)
+      expect_run(it.a, 15, 19)
+      expect_run(it.b, 19, 23)
+      expect lift_with_key(it.k).status() == 200
+    }
+
+    expect_run(it.a, 8, 12)
+    expect_run(it.b, 12, 16)
   })
 }

@@ -1,8 +1,8 @@
 // Runs generated actions on the server and on a plain model of the spec, and compares the two after
-// each one. The model calls none of the server's code. It counts in whole hours, keeps no times,
-// and replays an annealer's whole history to find out when a load runs.
+// each one. The model calls none of the server's code. It keeps no loads' times, and
+// replays an annealer's whole history to find out when a load runs.
 import server/scenarios { Reply, TestClient, kill, move_clock, start }
-import ./sample { expect_broken }
+import ./sample { expect_broken_at, lift_and_time }
 import ./studio {
   add_annealer, add_member, add_piece, at, hold, manager, move_piece, overrun, schedule,
   supply_table, with_server,
@@ -28,6 +28,7 @@ type Action =
   | withdraw(Who, load: Pick, piece: Pick)
   | move(Who, load: Pick, piece: Pick, to: Pick)
   | hold(kiln: Pick, hours_ahead: Pick)
+  | lift(kiln: Pick)
   | overrun(load: Pick, hours_ahead: Pick)
   | supply(Pick)
   | pass(hours: Pick)
@@ -35,45 +36,54 @@ type Action =
 
 type Actions = List<Action> where it.size <= 24
 
-data Glass { id: Text, owner: Who, mm: Int, cm2: Int, promised: Int }
+data Glass { id: Text, owner: Who, mm: Int, cm2: Int, promised: Moment }
 
 data Firing {
   id: Text,
   kiln: Int,
   planned: Int,
   needs: List<Int>,
-  held: Int,
+  held: Moment,
   overrun: Int? = none,
   pieces: List<Glass> = [],
 }
 
 // `firings` is sorted by planned start.
-data Model { now: Int = 0, needs: List<Int>, holds: List<Int> = [0, 0], firings: List<Firing> = [] }
+data Model { now: Int = 0, needs: List<Int>, holds: List<Moment>, firings: List<Firing> = [] }
 
-fn Model.times(self, index: Int) -> (Int, Int) {
-  var starts = 0, ends = 0
+fn Model.times(self, index: Int) -> (Moment, Moment) {
+  var starts = at(0), ends = at(0)
   for firing in @firings[..index + 1] {
     if firing.kiln != @firings[index].kiln { continue }
-    starts = max(max(firing.planned, firing.held), ends)
+    starts = max(max(at(firing.planned), firing.held), ends)
     ends = starts
-      + if firing.pieces.map(it => it.mm).max() is some(mm) { firing.needs[mm - 1] } else { 0 }
-    if firing.overrun is some(until) { ends = until }
+      + if firing.pieces.map(it => it.mm).max() is some(mm) {
+        firing.needs[mm - 1] * 1h
+      } else {
+        0h
+      }
+
+    if firing.overrun is some(until) { ends = at(until) }
   }
 
   (starts, ends)
 }
 
-fn Model.has_started(self, index: Int) -> Bool { @times(index).0 <= @now }
+// Requests take a few milliseconds each, so the clock is a little past hour `now`, and so is any
+// time that follows from a lift.
+fn Model.has_passed(self, time: Moment) -> Bool { time < at(@now + 1) }
 
-fn Model.ready(self, piece: Glass) -> Int? {
+fn Model.has_started(self, index: Int) -> Bool { @has_passed(@times(index).0) }
+
+fn Model.ready(self, piece: Glass) -> Moment? {
   @times(try @firings.find_where(firing => firing.pieces.has(piece))).1
 }
 
 // Returns the first load with a piece that's ready after both its promise and its time `before`,
 // and the earliest such promise in it.
-fn Model.harm(self, before: Model) -> (Int, Int)? {
+fn Model.harm(self, before: Model) -> (Int, Moment)? {
   for i, firing in @firings {
-    harmed = firing.pieces.filter(it => max(it.promised, before.ready(it) else 0) < @times(i).1)
+    harmed = firing.pieces.filter(it => max(it.promised, before.ready(it) else at(0)) < @times(i).1)
     if harmed.map(it => it.promised).min() is some(promised) { return (i, promised) }
   }
 
@@ -101,7 +111,7 @@ fn answered(reply: Reply, error: Str?) -> Bool {
 // Like `answered`, for a booking or a move that would lead to `tried`.
 fn Model.allows(self, tried: Model, reply: Reply) -> Bool {
   if tried.fault(self) == "breaks_promise" and tried.harm(self) is some((index, promised)) {
-    expect_broken(reply, @firings[index].id, promised, tried.times(index).1)
+    expect_broken_at(reply, @firings[index].id, promised, tried.times(index).1)
   }
 
   answered(reply, tried.fault(self))
@@ -142,10 +152,10 @@ fn Model.add(edit self, studio: Studio, owner: Who, index: Int, mm: Int, cm2: In
   }
 
   var tried = copy self
-  tried.firings[index].pieces.push(Glass { id: "", owner, mm, cm2, promised: Int.max_value() })
+  tried.firings[index].pieces.push(Glass { id: "", owner, mm, cm2, promised: at(1_000_000) })
   if @allows(tried, reply) {
-    promised = tried.times(index).1 + slack_hours
-    expect reply.text_at("promised_pickup") == "{at(promised)}"
+    promised = tried.times(index).1 + slack_hours * 1h
+    expect reply.text_at("promised_pickup") == "{promised}"
     @firings[index].pieces.push(Glass { id: reply.text_at("id"), owner, mm, cm2, promised })
   }
 }
@@ -181,13 +191,25 @@ fn Model.move(edit self, studio: Studio, who: Who, index: Int, pick: Int, to: In
   } else if @has_started(to) {
     _ = answered(reply, "already_started")
   } else if @allows(tried, reply) {
-    expect reply.text_at("promised_pickup") == "{at(piece.promised)}"
+    expect reply.text_at("promised_pickup") == "{piece.promised}"
     self = tried
   }
 }
 
 fn Model.hold(edit self, studio: Studio, kiln: Int, until: Int) {
   expect hold(studio.kilns[kiln], until).status() == 200
+  @keep_waiting(kiln, at(until))
+}
+
+// The loads that were waiting are free to go, from now on.
+fn Model.lift(edit self, studio: Studio, kiln: Int) {
+  lifted = lift_and_time(studio.kilns[kiln])
+  before = copy self
+  if not @has_passed(@holds[kiln]) { @keep_waiting(kiln, lifted) }
+  expect every i in 0..@firings.size { @times(i).1 <= before.times(i).1 }
+}
+
+fn Model.keep_waiting(edit self, kiln: Int, until: Moment) {
   before = copy self
   @holds[kiln] = until
   for i, firing in before.firings {
@@ -206,7 +228,7 @@ fn Model.overrun(edit self, index: Int, until: Int) {
     "not_started"
   } else if cycle == 0 or is_overtaken {
     "too_late"
-  } else if until < @times(index).0 + cycle {
+  } else if at(until) < @times(index).0 + cycle * 1h {
     "too_short"
   } else {
     none
@@ -240,6 +262,7 @@ fn Model.act(edit self, studio: Studio, action: Action) {
       @move(studio, who, load % count, piece, to % count)
     }
     :hold(kiln, ahead) => @hold(studio, Int(kiln == 1), @now + 1 + 2 * ahead)
+    :lift(kiln) => @lift(studio, Int(kiln == 1))
     :overrun(load, ahead) => if count > 0 { @overrun(load % count, @now + 1 + ahead) }
     :supply(table_number) => @supply(tables[table_number % tables.size])
     :pass(hours) => {
@@ -259,14 +282,14 @@ fn Model.compare(self) {
   var unfinished = 0, late = List<Text>()
   for i, firing in @firings {
     (starts, ends) = @times(i)
-    if ends <= @now { continue }
+    if @has_passed(ends) { continue }
     unfinished += 1
     row = List
         .filled_by(board.int_at("loads.size"), n => "loads.{n}")
         .first_where(it => board.text_at("{it}.id") == firing.id)
       else panic("a load is missing")
-    expect board.text_at("{row}.starts") == "{at(starts)}"
-    expect board.text_at("{row}.ends") == "{at(ends)}"
+    expect board.text_at("{row}.starts") == "{starts}"
+    expect board.text_at("{row}.ends") == "{ends}"
     expect board.int_at("{row}.piece_count") == firing.pieces.size
     expect board.int_at("{row}.free_cm2") == shelf_cm2 - firing.pieces.sum(piece => piece.cm2)
     late_here = firing.pieces.filter(piece => piece.promised < ends).map(piece => piece.id)
@@ -289,7 +312,7 @@ test "the server agrees with a plain model" (is_delayed: Bool, actions: Actions)
     }
 
     // Start with a crowded annealer, so that a few actions can reach a promise.
-    var model = Model { needs: [] }
+    var model = Model { needs: [], holds: [at(0), at(0)] }
     model.supply(tables[0])
     for planned in [4, 6, 7, 12] { model.plan(studio, 0, planned) }
     for index in [1, 3] { model.add(studio, :ann, index, 2, 400) }

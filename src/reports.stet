@@ -34,6 +34,23 @@ pub fn State.hold(edit self, id: Str, until: Moment, now: Moment) -> Annealer {
 
 // Takes off the annealer's hold, if one lies ahead, and returns the annealer.
 pub fn State.lift_hold(edit self, id: Str, now: Moment) -> Annealer {
+  claim @annealers.row(id) == result and @annealers.differs_only_at(old @annealers, id)
+  claim if (old @annealers).row(id) is some(was) and was.held_until is some(until) and now < until {
+    result == Annealer { ..was, held_until: none }
+      and (not (old self).runs_in_turn() or @has_held(old self, id, now, now))
+  } else {
+    identical(self, old self)
+  }
+
+  // **No promise changes, and no piece is ready later.**
+  claim @differs_only_in_loads(State { ..old self, annealers: @annealers })
+  claim @only_changes_times(old self)
+  claim if (old self).runs_in_turn() { @runs_in_turn() and @ends_no_later(old self) }
+
+  // With the hold gone, each waiting load starts at its planned time, or as an earlier one ends.
+  claim if (old self).runs_in_turn() and (old self).has_no_gaps() { @has_no_gaps() }
+  claim if (old self).runs_in_turn() and (old self).is_up_to_date(now) { @is_up_to_date(now) }
+
   annealer = @annealers.get(id) else panic("the caller has found it")
   if not annealer.is_held(now) { return annealer }
 
@@ -45,20 +62,27 @@ pub fn State.lift_hold(edit self, id: Str, now: Moment) -> Annealer {
   lifted
 }
 
+// Whether the annealer's waiting loads have been given that hold, and all others are untouched.
+spec fn State.has_held(self, before: State, annealer: Text, until: Moment, now: Moment) -> Bool {
+  every id: Text {
+    if before.loads.row(id) is some(was) and was.batch.annealer == annealer and now < was.starts {
+      @loads.row(id)?.batch == was.batch.with_hold(until)
+    } else {
+      @loads.row(id) == before.loads.row(id)
+    }
+  }
+}
+
 fn State.hold_loads(edit self, annealer: Str, until: Moment, now: Moment) {
   proved require now <= until
   claim @differs_only_in_loads(old self) and @only_changes_times(old self)
-  claim if (old self).runs_in_turn() { @runs_in_turn() and @only_changes_waiting(old self, now) }
-  claim if (old self).runs_in_turn() and (old self).has_no_gaps() { @has_no_gaps() }
   claim if (old self).runs_in_turn() {
-    every id: Text {
-      if (old @loads).row(id) is some(was) and was.batch.annealer == annealer and now < was.starts {
-        @loads.row(id)?.batch == was.batch.with_hold(until)
-      } else {
-        @loads.row(id) == (old @loads).row(id)
-      }
-    }
+    @runs_in_turn() and @has_held(old self, annealer, until, now)
   }
+
+  claim if (old self).runs_in_turn() and now < until { @only_changes_waiting(old self, now) }
+  claim if (old self).runs_in_turn() and (old self).has_no_gaps() { @has_no_gaps() }
+  claim if (old self).runs_in_turn() and until == now { @ends_no_later(old self) }
 
   (ids, loads) = @queue_from(@next_load(annealer, now) else return, now)
   free_at = @free_at(annealer, loads[0].batch.planned, now)

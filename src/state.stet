@@ -191,12 +191,19 @@ pub State is saved_state.Stored {
 
     tx.guard_rule("only a report makes a piece late, or later", none_later)
 
+    lift_delays_none = not is_lift or loads.all_changes(before.loads, (_, was, now) => {
+      was is some(held) and now is some(lifted) and lifted.ends <= held.ends
+    })
+
+    tx.guard_rule("a lift makes no piece ready later", lift_delays_none)
+
     // These are about loads that the change didn't read, so they rest on invariants.stet. The guard
     // on neighbors has no line, since a proof can't follow its walk. `runs_in_turn` says more.
     if not tx.skips_proof {
       proved require if before.runs_in_turn() { after.runs_in_turn() }
       proved require if before.runs_in_turn() { only_waiting }
       proved require if before.runs_in_turn() { none_later }
+      proved require if before.runs_in_turn() { lift_delays_none }
       proved require if before.runs_in_turn()
           and before.has_no_gaps()
           and before.misses_no_hold(tx.now) {

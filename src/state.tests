@@ -258,3 +258,8 @@ test "only the manager lifts a hold, which may start a load now, but not in the 
   expect lift_leaving("manager", vase_from(hour(0) - 1us))
     == "a load that has started can only overrun"
 }
+
+test "a lift makes no piece ready later, even within its promise" {
+  expect lift_leaving("manager", vase_from(hour(20))) is none
+  expect lift_leaving("manager", vase_from(hour(20) + 1us)) == "a lift makes no piece ready later"
+}

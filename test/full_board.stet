@@ -114,6 +114,12 @@ pub fn run(load_count: Int) {
 
   move_to_front(member, loads, first)
   report_delays(manager, annealer, loads, first)
+
+  // The overrun still stands.
+  began = Clock.monotonic()
+  _ = manager.request("/annealers/{annealer}/hold", web.Request { method: "DELETE" })
+  timed("a lift that moves every load back", began)
+  check_last_start(manager, first + 1_000h + (load_count - 2) * 2h)
   if exec.stop(server, :term, 10s) is not :exited(0) { panic("the server didn't stop cleanly") }
 }
 
