@@ -380,20 +380,15 @@ pub fn with_hold(queue: [Load], held_until: Moment?, free_at: Moment) -> List<Lo
   claim queue.is_empty() or result[0].starts == result[0].batch.start_from(free_at)
 
   // A hold that's over by the time that the first load starts delays nothing.
-  spec is_harmless = is_in_turn(queue)
-    and not queue.is_empty()
-    and (held_until else free_at) <= free_at <= queue[0].starts
-  claim if is_harmless {
+  claim if is_in_turn(queue)
+      and not queue.is_empty()
+      and (held_until else free_at) <= free_at <= queue[0].starts {
     every i, load in result { load.ends <= queue[i].ends }
   }
 
   var loads = List<Load>()
   for i, load in queue {
     invariant loads.size == i and is_back_to_back(loads)
-    invariant every j in 0..i { loads[j].batch == queue[j].batch.with_hold(held_until) }
-    invariant if is_harmless {
-      every j in 0..i { loads[j].ends <= queue[j].ends }
-    }
 
     loads.push(Load(load.batch.with_hold(held_until), loads.last()?.ends else free_at))
   }
