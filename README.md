@@ -9,6 +9,7 @@ anyone else's promised pickup late.
   `slack_hours` (6 unless the manager says otherwise). That slack is what lets a thicker piece join.
 - **Capacity** is shelf area, in square centimeters.
 - The manager **reports** a delay as a hold on an annealer, or an overrun of a load that has started.
+- The manager can **lift** a hold. Its loads move back, and one that's overdue starts at once.
 - A piece is **late** if its load ends after its promise, which only a report can cause. A booking, a
   table or a move is refused if it **harms** a promise: if a piece would be ready after both its
   promise and its present ready time.
@@ -67,6 +68,7 @@ refused with 409, and the reply says which promise is in the way, though not who
 | `POST /loads` | manager | Schedules `{annealer, planned_start}` |
 | `DELETE /loads/:id` | manager | Cancels an empty load |
 | `PUT /annealers/:id/hold` | manager | No waiting load there starts before `{until}` |
+| `DELETE /annealers/:id/hold` | manager | Lifts the hold, if one lies ahead, and gives the annealer |
 | `PUT /loads/:id/overrun` | manager | This started load ends at `{until}`, even if it was called done |
 | `GET /late-pieces` | manager | The late pieces that aren't done, soonest ready first, with `owner_name` |
 | `POST /members`, `GET /members` | manager | Adds `{name}` and shows their token once, or lists members |
@@ -88,24 +90,29 @@ missed a new table, capacity or hold before the clock was set back.
 ## What's proved, and what isn't
 
 **Proved of every load** (src/load.stet): it runs for the hours of the piece that needs longest, or
-until its overrun if that's later. It doesn't start before its planned time or the hold that it was
-given, and its pieces fit the capacity that it was scheduled with.
+until its overrun if that's later, and no longer. It starts at the latest of its planned time, the
+hold that it was given and the time at which it was given the annealer. Its pieces fit the capacity
+that it was scheduled with. The functions that work out a start and an end have claims of their own,
+so a slip in either fails a proof.
 
 **Proved of the saved data, for every route,** including any that's added later (`State.rules` in
 src/state.stet, and src/invariants.stet):
 - A piece stays in its load, with its owner, label, size and promise, unless the change withdraws
   that very piece, or moves it with all of those to another load. So nothing else can lose one.
-- A member adds, moves and withdraws only their own pieces, and only the manager changes the setup
-  or reports a delay.
+- A member adds, moves and withdraws only their own pieces, and only the manager changes the setup,
+  reports a delay or lifts a hold.
+- No change but a report gives a load an overrun, or changes one.
 - No change but a report makes a piece late, or makes a late one later.
+- A change that lifts a hold makes no piece ready later, even within its promise.
 - An annealer's loads never overlap.
-- Each load starts at its planned time, or as its hold or an earlier load ends.
+- Each load starts at its planned time, or as its hold is lifted or ends, or as an earlier load
+  ends.
 - No change starts a load in the past. One that has started doesn't change, except for its end, by a
   report.
 - Each piece in a waiting load has the hours that the table in force gives it, and the load has its
-  annealer's capacity and hold.
+  annealer's capacity and hold. Once that hold is lifted, the load has none that lies ahead.
 
-The last five are proved from a new studio onward, and nothing checks data that's already on the
+The last six are proved from a new studio onward, and nothing checks data that's already on the
 disk against them.
 
 **The last three rely on the machine's clock.** If it's set back past a load's start, that load
@@ -142,6 +149,10 @@ present cycle.
 
 Which refusal either of them gets, and the load and times that a move's names, are only tested.
 
+**Proved of a lift** (src/reports.stet): it takes the hold off the annealer, and ends it at that
+moment for the waiting loads. It changes no piece or promise, no started load and no other annealer.
+If no hold lies ahead, it changes nothing.
+
 **Proved about privacy** (src/privacy.stet): a load's entry on the board is the same whatever its
 pieces' ids, owners and labels are. A booking's `breaks_promise` refusal doesn't depend on them
 either. This covers the functions that make the entry and the refusal, and not the routes around
@@ -152,15 +163,15 @@ how a handler reads a request, turns a failure into a status and writes its repl
 out a panic, which fails its request and saves nothing.
 
 **Checked on every write,** which is undone if it fails: no piece is lost or changed, who may change
-what, no harm to a promise but by a report, no overlap, no change to a started load but an overrun,
-the thickest piece's cycle and the capacity. In a load that missed a table or capacity, the last two
-only stop a change from making it worse. That a new piece doesn't take the id of another, with a
-different promise, is only checked.
+what, no overrun or harm to a promise but by a report, no delay by a lift, no overlap, no change to
+a started load but an overrun, the thickest piece's cycle and the capacity. In a load that missed a
+table or capacity, the last two only stop a change from making it worse. That a new piece doesn't
+take the id of another, with a different promise, is only checked.
 
 **Only tested:** sign-in, the replies, the late list and counts, that a member's lists have only
 their own pieces, that the route takes a table which every annealer's queue takes, that a valid load
 can be scheduled or canceled, a clock that's set back, requests at the same moment, and that a
-booking, a report or a move is safe to retry and survives a crash, a power loss or a full disk.
+booking, report, lift or move is safe to retry and survives a crash, a power loss or a full disk.
 src/privacy.tests runs the server twice, with a piece's owner or label changed, and compares what
 another member gets from every route, after a move too. The server is also compared with a plain
 model of the spec on generated actions, and slow/largest.stet runs it with 100,000 pieces booked.
