@@ -89,11 +89,12 @@ missed a new table, capacity or hold before the clock was set back.
 
 ## What's proved, and what isn't
 
-**Proved of every load** (src/load.stet): it runs for the hours of the piece that needs longest, or
-until its overrun if that's later, and no longer. It starts at the latest of its planned time, the
-hold that it was given and the time at which it was given the annealer. Its pieces fit the capacity
-that it was scheduled with. The functions that work out a start and an end have claims of their own,
-so a slip in either fails a proof.
+**Proved of every load** (src/load.stet):
+- It runs for the hours of the piece that needs longest, or until its overrun if that's later, and
+  no longer.
+- It starts as soon as its planned time, its hold and the time given for its annealer to be free
+  have all come.
+- Its pieces fit the capacity that it was scheduled with.
 
 **Proved of the saved data, for every route,** including any that's added later (`State.rules` in
 src/state.stet, and src/invariants.stet):
@@ -105,49 +106,43 @@ src/state.stet, and src/invariants.stet):
 - No change but a report makes a piece late, or makes a late one later.
 - A change that lifts a hold makes no piece ready later, even within its promise.
 - An annealer's loads never overlap.
+
+**Proved for every route, as long as the machine's clock isn't set back:**
 - Each load starts at its planned time, or as its hold is lifted or ends, or as an earlier load
   ends.
 - No change starts a load in the past. One that has started doesn't change, except for its end, by a
   report.
 - Each piece in a waiting load has the hours that the table in force gives it, and the load has its
-  annealer's capacity and hold. Once that hold is lifted, the load has none that lies ahead.
+  annealer's capacity and hold. Once that hold is lifted, the load no longer waits for it.
 
-The last six are proved from a new studio onward, and nothing checks data that's already on the
-disk against them.
-
-**The last three rely on the machine's clock.** If it's set back past a load's start, that load
-counts as waiting again, so its pieces and its cycle can be changed even if the kiln is hot. If it
-missed a new table, capacity or hold meanwhile, it keeps the old one, and the board gives no warning.
-So after setting the clock back, send the table and any hold again, and check the loads that had
-started.
+If the clock is set back past a load's start, that load counts as waiting again, so its pieces and
+its cycle can be changed even if the kiln is hot. If it missed a new table, capacity or hold
+meanwhile, it keeps the old one, and the board gives no warning. A booking, a move or a withdrawal
+there may get 409 `conflict`. So after setting the clock back, send the table and any hold again,
+and check the loads that had started.
 
 **Proved of a booking, a withdrawal and a new table** (src/queue.stet, src/schedule.stet,
-src/cooling.stet):
+src/cooling.stet). A **queue** is a waiting load and all the later ones in its annealer.
 - A piece is saved with the owner, label and size that it was booked with.
 - It gets the table's hours for its thickness, and a thicker one never gets fewer. It's promised the
   end of its load plus its annealer's slack.
-- The queue that's worked on is the load and all the later ones in its annealer.
-- A piece that's on the table and has room is taken if any timing of that queue, in the same order,
-  would harm no promise. The limit of 200 pieces comes before that.
+- A queue takes a piece that the table covers and that has room, if its loads could run in the same
+  order with no promise harmed.
 - A queue takes a new table that covers its pieces, on the same terms.
-- No promise stops a piece's owner or the manager from withdrawing it from a waiting load. Only the
-  check on cycles (below) can, and only after the clock is set back.
+- No promise stops a piece's owner or the manager from withdrawing it from a waiting load.
 - A `breaks_promise` refusal is about a load in the queue that really would harm one. It has the
   earliest promise in that load, and the time at which the load would have ended.
 
-Those on what's taken or refused are claims about one queue. That the route passes on the queue's
-answer is only tested, though `State.book` is proved to take a piece that fits its load's shelf and
-present cycle.
-
-**Proved of a report and a move** (src/reports.stet, src/moves.stet, src/queue.stet):
+**Proved of a report and a move** (src/reports.stet, src/moves.stet):
 - A report changes no piece. A hold is saved with the time that it was given, and an overrun ends its
   load at that time.
-- An overrun is refused just when the load is waiting or empty, a later one has started, or the time
-  is too short for its cycle.
+- An overrun until a time in the next 3,650 days is refused just when the load is waiting or empty,
+  the time is too short for its cycle, or a later load has had its turn, even an empty one.
 - A moved piece leaves its old load and joins the new one, and no other load gains or loses a piece.
-- A queue takes a moved piece that's on the table and has room, unless that would harm a promise.
 
-Which refusal either of them gets, and the load and times that a move's names, are only tested.
+A move is also taken if the table covers the piece, there's room and no promise would be harmed.
+That's proved of the queue that receives it, given the ready times to judge by. That it's given
+those from before the move is only tested.
 
 **Proved of a lift** (src/reports.stet): it takes the hold off the annealer, and ends it at that
 moment for the waiting loads. It changes no piece or promise, no started load and no other annealer.
@@ -158,20 +153,34 @@ pieces' ids, owners and labels are. A booking's `breaks_promise` refusal doesn't
 either. This covers the functions that make the entry and the refusal, and not the routes around
 them.
 
-The proofs take the store's word for its tables and indexes. They don't cover who the caller is, or
-how a handler reads a request, turns a failure into a status and writes its reply. Nor do they rule
-out a panic, which fails its request and saves nothing.
+**What the proofs leave out:**
+- Where they say that a request is taken, they cover the scheduling alone. It must also pass its
+  route's checks, such as the limit of 200 pieces in a load, and the checks on every write (below).
+  That a good request gets through all of those is only tested.
+- They don't cover who the caller is, how a request is read, or what its reply says. That includes
+  whether a piece is shown as `cooling`, `done` or `late`.
+- They hold from a new studio onward. Nothing checks data that's already on the disk against them.
+- They take the store's word for its tables and indexes.
+- They don't rule out a panic, which fails its request and saves nothing.
 
-**Checked on every write,** which is undone if it fails: no piece is lost or changed, who may change
-what, no overrun or harm to a promise but by a report, no delay by a lift, no overlap, no change to
-a started load but an overrun, the thickest piece's cycle and the capacity. In a load that missed a
-table or capacity, the last two only stop a change from making it worse. That a new piece doesn't
-take the id of another, with a different promise, is only checked.
+**Checked on every write,** which is undone if it fails:
+- No piece is lost or changed, and the caller is allowed to make the change.
+- Only a report sets an overrun or harms a promise, and a lift delays nothing.
+- No loads overlap, and a started load changes only by an overrun.
+- A load gets its thickest piece's cycle, and fits its annealer. In a load that missed a table or a
+  capacity, this only stops a change from making it worse.
+- A new piece doesn't take the id of another in its load that has a different promise. This one
+  isn't proved.
 
-**Only tested:** sign-in, the replies, the late list and counts, that a member's lists have only
-their own pieces, that the route takes a table which every annealer's queue takes, that a valid load
-can be scheduled or canceled, a clock that's set back, requests at the same moment, and that a
-booking, report, lift or move is safe to retry and survives a crash, a power loss or a full disk.
+**Only tested:**
+- Sign-in, the replies, the late list and counts, and that a member's lists have only their pieces.
+- That a valid load can be scheduled or canceled, and that a table is taken if every annealer's
+  queue takes it.
+- Which refusal a report or a move gets, and the load and times in a move's refusal.
+- A clock that's set back, and requests at the same moment.
+- That a booking, report, lift or move is safe to retry, and survives a crash, a power loss or a
+  full disk.
+
 src/privacy.tests runs the server twice, with a piece's owner or label changed, and compares what
 another member gets from every route, after a move too. The server is also compared with a plain
 model of the spec on generated actions, and slow/largest.stet runs it with 100,000 pieces booked.
