@@ -64,3 +64,59 @@ on them. README.md now names each gap.
 
 README.md's list of just when an overrun is refused also left out a time that has passed, or is over
 3,650 days ahead. Both get 400.
+
+## 2027-01-07, at 14296ec
+This one looked where the last didn't. It found one minor bug, in paging the late list. No request
+lost a piece, broke a promise, showed another member's piece or caused a panic. The code hasn't
+changed since the last review, so its two bugs and five questions are still open.
+
+### What was tried
+On the built server:
+- 195,000 writes from 8 members and 2 managers at once, while loads were starting, lapsing and
+  coming off holds by the real clock. No loads overlapped, and none changed its pieces once it had
+  started. After a kill, each member had just the pieces and promises that they'd been told of.
+- Data from three earlier builds (8397b29, 8de8e9f and 8df1716), after a stop and after a kill.
+  Pieces, promises, tokens and retry keys all carried over. Going back kept everything, or was
+  refused.
+- A second server on the same data, also through a link, and data that was removed or replaced
+  while in use. Then 60 flipped bits, and each file missing in turn. The server never started with
+  wrong data. It does go on taking bookings if its files are overwritten in place, and then
+  refuses to start.
+- A file that can't grow, and a memory limit of 64 MB. Every acknowledged booking was kept.
+- Two managers with one retry key, a member named `manager`, a retry under a new token, another
+  member's cursor, other methods and spellings of the manager's routes, and repeated or extra fields.
+- A minute of one member moving a queue of 100,000 pieces back and forth. Another's booking took
+  up to 0.7 s, and memory stayed near 250 MB. With 80,000 old loads, an overrun took 0.1 s.
+
+On the simulated clock: five years of weekly loads, a retry after 23 hours and a kill, and an
+overrun that's reported and corrected around a hold and its lift.
+
+### Bugs
+1. **The late list leaves out late pieces if the manager rescues others between its pages.** It's
+   minor, since it needs over 50 late loads, and a fresh reading of the list is right.
+   - Input: the table gives 6 mm 4 hours. In K, with 6 hours of slack, schedule 52 loads 4 hours
+     apart from 00:00 on 1 May 2030, and book a 6 mm piece into each. Schedule a load in J for that
+     same 00:00. Hold K until 00:00 on 2 May. `GET /late-pieces` gives 50 pieces and a `next`. Move
+     the first three to J's load, and then ask for `?from=` that `next`.
+   - Right answer: the pieces in loads 51 and 52. They were late throughout, and are still 6 hours
+     late. README.md says that `next` gives "the rest", with no exception. Nobody is notified of a
+     delay, so this list is how the manager learns whom to tell.
+   - The program: 200 `{"pieces":[]}`, so neither piece is on any page. Shortening the hold by 8
+     hours between the pages, in place of the moves, loses the one in load 51.
+
+### For the owner to decide
+README.md or NOTES.md allows each of these, and each was tried. The first two begin in the studio
+that the last review describes.
+1. **Should a slower table warn about loads that are cooling?** At 09:00, send a table that gives
+   6 mm 8 hours. It gets a plain 200, and A keeps its 4 hours. From 12:00 Ann sees her vase as
+   `done`, with half the cooling that the table now asks for. The manager has to think of reporting
+   an overrun.
+2. **Should a mistaken overrun be undoable?** At 23:00, report by mistake that B, which ended at
+   16:00, overruns. A correction to 16:00 gets 400, since only a time ahead is taken. So Bo's bowl,
+   promised for 22:00, is shown as `late` for good, though it was ready 6 hours early.
+3. **Should renaming an annealer reset its slack?** Set `slack_hours` to 48, and then send
+   `PUT /annealers/:id` with just a new name and the same capacity. The slack goes back to 6, so
+   later promises leave less room for thicker pieces.
+4. **Should `/healthz` fail when nothing can be saved?** With the data folder removed or replaced,
+   every booking got 503, and with a file that couldn't grow, 507. `/healthz` still gave 200, so a
+   monitor wouldn't notice that members can't book.
