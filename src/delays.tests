@@ -175,13 +175,55 @@ test "a load that was called done can overrun, unless a later one has started" {
   })
 }
 
-test "a load that lapsed can't overrun, and nor can the one before it" {
+test "an empty load that lapsed doesn't stop an overrun, and stays off the board" {
   with_sample(it => {
-    empty = studio.add_load(it.k, 13)
-    move_clock(10h)
-    for load in [empty, it.b] {
-      expect studio.overrun(load, 23).text_at("error") == "too_late"
+    expect it.bo.delete(path_of(it.bowl)).status() == 204
+    d = studio.add_load(it.k, 13)
+    expect add_piece(it.bo, d, 6).text_at("promised_pickup") == "{at(23)}"
+    move_clock(6h + 5m)
+    expect studio.overrun(it.a, 14).status() == 200
+    for _ in 0..2 {
+      mine = it.ann.get("/pieces")
+      expect mine.text_at("pieces.0.status") == "cooling"
+      expect mine.text_at("pieces.0.expected_ready") == "{at(14)}"
+      expect_run(d, 14, 18)
+      expect shown(it.b, "status") is none and add_piece(it.bo, it.b, 6).status() == 404
+      kill()
+      start([])
     }
+
+    sooner = json.object().put("until", "{at(12) + 30m}").finish()
+    expect manager().put("/loads/{it.a}/overrun", sooner).status() == 200
+    expect_run(d, 13, 17)
+    expect shown(it.b, "status") is none
+  })
+}
+
+test "glass that has started stops an overrun, even behind an empty load" {
+  with_sample(it => {
+    expect it.bo.delete(path_of(it.bowl)).status() == 204
+    d = studio.add_load(it.k, 13)
+    expect add_piece(it.bo, d, 6).status() == 201
+    move_clock(7h + 5m)
+    expect studio.overrun(it.a, 14).text_at("error") == "too_late"
+    expect_run(d, 13, 17)
+  })
+}
+
+test "a load that lapsed can't overrun, but the one before it can" {
+  with_sample(it => {
+    expect it.bo.delete(path_of(it.bowl)).status() == 204
+    (e, f) = (studio.add_load(it.k, 13), studio.add_load(it.k, 16))
+    move_clock(7h + 30m)
+    for load in [it.b, e] {
+      expect studio.overrun(load, 17).text_at("error") == "too_late"
+    }
+
+    expect studio.overrun(it.a, 17).status() == 200
+    expect manager().get("/loads").int_at("loads.size") == 2
+    expect_run(it.a, 8, 17)
+    expect_run(f, 17, 17)
+    expect shown(it.a, "status") == "cooling" and shown(f, "status") == "waiting"
   })
 }
 
