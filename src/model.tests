@@ -220,13 +220,14 @@ fn Model.keep_waiting(edit self, kiln: Int, until: Moment) {
 fn Model.overrun(edit self, index: Int, until: Int) {
   firing = @firings[index]
   cycle = firing.pieces.map(it => firing.needs[it.mm - 1]).max() else 0
-  is_overtaken = any i in index + 1..@firings.size {
-    @firings[i].kiln == firing.kiln and @has_started(i)
+  var passed = List<Firing>()
+  for i in index + 1..@firings.size {
+    if @firings[i].kiln == firing.kiln and @has_started(i) { passed.push(@firings[i]) }
   }
 
   error: Str? = if not @has_started(index) {
     "not_started"
-  } else if cycle == 0 or is_overtaken {
+  } else if cycle == 0 or passed.any(it => not it.pieces.is_empty()) {
     "too_late"
   } else if at(until) < @times(index).0 + cycle * 1h {
     "too_short"
@@ -234,7 +235,13 @@ fn Model.overrun(edit self, index: Int, until: Int) {
     none
   }
 
-  if answered(overrun(firing.id, until), error) { @firings[index].overrun = until }
+  if answered(overrun(firing.id, until), error) {
+    @firings[index].overrun = until
+
+    // The empty ones that lapsed stay off the board, and take no pieces.
+    @firings.retain(it => not passed.has(it))
+    for lapsed in passed { expect add_piece(manager(), lapsed.id, 1).status() == 404 }
+  }
 }
 
 fn Model.supply(edit self, needs: [Int]) {
@@ -321,6 +328,35 @@ test "the server agrees with a plain model" (is_delayed: Bool, actions: Actions)
     for action in actions {
       model.act(studio, action)
       model.compare()
+    }
+  })
+}
+
+type Thin = Int where 1 <= it <= 2
+type Lineup = List<Thin?> where it.size <= 4
+type Reports = List<(Pick, Pick)> where 1 <= it.size <= 4
+
+// The actions above seldom let a load lapse behind one that can overrun, so this sets that up.
+test "glass can be reported as cooling until other glass starts" (
+  behind: Lineup,
+  reports: Reports,
+) {
+  set_time_limit(5m)
+  with_server(() => {
+    studio = Studio { kilns: [add_annealer(slack_hours)], people: [add_member("ann")] }
+    var model = Model { needs: [], holds: [at(0)] }
+    model.supply(tables[0])
+    for index, thickness in [some(Thin(1))] + behind {
+      model.plan(studio, 0, 1 + 3 * index)
+      if thickness is some(mm) { model.add(studio, :ann, index, mm, 100) }
+    }
+
+    for (hours, ahead) in reports {
+      model.act(studio, :pass(hours))
+      for index in reverse 0..model.firings.size {
+        model.overrun(index, model.now + 1 + ahead)
+        model.compare()
+      }
     }
   })
 }

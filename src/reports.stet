@@ -92,18 +92,24 @@ fn State.hold_loads(edit self, annealer: Str, until: Moment, now: Moment) {
 // Whether a later load in the annealer has started or lapsed.
 fn State.is_overtaken(self, id: Str, load: Load, now: Moment) -> Bool {
   proved require @loads.row(id) == load and load.starts < load.ends
-  claim if @runs_in_turn() { result == @has_started_behind(load, now) }
+  claim if @runs_in_turn() { result == @has_glass_behind(load, now) }
 
   first = slot_of(id, load)
   @slots(load.starts).any(slot => slot.id != id and slot.is_from(first) and slot.starts <= now)
 }
 
-spec fn State.has_started_behind(self, first: Load, now: Moment) -> Bool {
+spec fn has_started_behind(later: Load, first: Load, now: Moment) -> Bool {
+  later.batch.annealer == first.batch.annealer
+    and first.batch.planned < later.batch.planned
+    and later.starts <= now
+}
+
+// Whether other glass has started in the annealer since that load did.
+spec fn State.has_glass_behind(self, first: Load, now: Moment) -> Bool {
   any id: Text {
     @loads.row(id) is some(later)
-      and later.batch.annealer == first.batch.annealer
-      and first.batch.planned < later.batch.planned
-      and later.starts <= now
+      and has_started_behind(later, first, now)
+      and not later.batch.pieces.is_empty()
   }
 }
 
@@ -120,12 +126,12 @@ pub fn State.overrun(edit self, id: Str, until: Moment, now: Moment) -> Load {
       and result.batch == was.batch.with_overrun(until)
   }
 
-  // **Nothing else refuses it,** and no promise in particular.
+  // **Nothing else refuses it,** and no promise or empty load in particular.
   claim if (old self).runs_in_turn() and (old @loads).row(id) is some(was) {
     succeeds
       == (was.starts <= now
         and not was.batch.pieces.is_empty()
-        and not (old self).has_started_behind(was, now)
+        and not (old self).has_glass_behind(was, now)
         and was.starts + was.batch.hours() * 1h <= until)
   }
 
