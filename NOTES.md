@@ -13,7 +13,7 @@
 2. My piece gets all the cooling that it needs: a load runs at least the full cycle of its thickest
    piece, whatever is reported, corrected or moved.
 3. An annealer runs one load at a time, and no change starts a load during a hold or in the past. A
-   load that has started never changes, except that the manager can report when it ends.
+   load that has started with pieces never changes, except that the manager can report when it ends.
 4. Nobody but me or the manager can withdraw or move my piece, and it never leaves a started load.
 5. A load never holds more than fits in its annealer, and I'm not turned away from one that can take
    my piece.
@@ -25,6 +25,8 @@
 9. Lifting a hold never changes my promise, and never makes my piece ready later.
 10. A load runs no longer than its cycle, unless the manager reports an overrun. It starts no later
     than its planned start, its hold and the load before it require.
+11. The manager can report that glass is still cooling until other glass has started in that
+    annealer, and no two loads with pieces ever overlap.
 
 ## Other rules
 - Thickness is in whole millimeters, so round up. One between two rows takes the thicker row, and
@@ -39,7 +41,9 @@
 - Loads start by the clock, subject to holds. Members have no quota.
 - A report replaces the last one for its annealer or load. A hold can be lifted, but an overrun can
   only be corrected.
-- A hold keeps empty loads waiting too. Once one has lapsed, the load before it can't overrun.
+- A hold keeps empty loads waiting too.
+- An empty load that has lapsed can't overrun. An overrun of a load before it removes it for good,
+  so a request that names it is then answered as for an unknown load.
 - A report's or a move's 400 comes before its 404 and its 409s, and a move's comes before its 403.
 - A moved piece gets the hours of the table in force, and comes last in its new load.
 - A page of `GET /late-pieces` has the late pieces of up to 50 loads.

@@ -9,6 +9,7 @@ anyone else's promised pickup late.
   `slack_hours` (6 unless the manager says otherwise). That slack is what lets a thicker piece join.
 - **Capacity** is shelf area, in square centimeters.
 - The manager **reports** a delay as a hold on an annealer, or an overrun of a load that has started.
+  A load can overrun until a later one in its annealer starts with pieces in it.
 - The manager can **lift** a hold. Its loads move back, and one that's overdue starts at once.
 - A piece is **late** if its load ends after its promise, which only a report can cause. A booking, a
   table or a move is refused if it **harms** a promise: if a piece would be ready after both its
@@ -110,8 +111,8 @@ src/state.stet, and src/invariants.stet):
 **Proved for every route, as long as the machine's clock isn't set back:**
 - Each load starts at its planned time, or as its hold is lifted or ends, or as an earlier load
   ends.
-- No change starts a load in the past. One that has started doesn't change, except for its end, by a
-  report.
+- No change starts a load in the past. One that has started doesn't change, except that a report can
+  change its end, or remove it if it's empty.
 - Each piece in a waiting load has the hours that the table in force gives it, and the load has its
   annealer's capacity and hold. Once that hold is lifted, the load no longer waits for it.
 
@@ -137,7 +138,8 @@ src/cooling.stet). A **queue** is a waiting load and all the later ones in its a
 - A report changes no piece. A hold is saved with the time that it was given, and an overrun ends its
   load at that time.
 - An overrun until a time in the next 3,650 days is refused just when the load is waiting or empty,
-  the time is too short for its cycle, or a later load has had its turn, even an empty one.
+  the time is too short for its cycle, or a later load has started with pieces in it.
+- An overrun removes the empty loads that lapsed behind its load, and no others.
 - A moved piece leaves its old load and joins the new one, and no other load gains or loses a piece.
 
 A move is also taken if the table covers the piece, there's room and no promise would be harmed.
@@ -166,7 +168,8 @@ them.
 **Checked on every write,** which is undone if it fails:
 - No piece is lost or changed, and the caller is allowed to make the change.
 - Only a report sets an overrun or harms a promise, and a lift delays nothing.
-- No loads overlap, and a started load changes only by an overrun.
+- No loads overlap. A started load changes only by an overrun, and goes only if it's empty, in a
+  report.
 - A load gets its thickest piece's cycle, and fits its annealer. In a load that missed a table or a
   capacity, this only stops a change from making it worse.
 - A new piece doesn't take the id of another in its load that has a different promise. This one

@@ -4,13 +4,15 @@ part of state
 
 // Whether every load is still there with the same pieces, and none has been added.
 spec fn State.only_changes_times(self, before: State) -> Bool {
-  every id: Text {
-    @loads.row(id) == before.loads.row(id)
-      or (before.loads.row(id) is some(was)
-        and @loads.row(id) is some(load)
-        and load.batch.has_slot_of(was.batch)
-        and load.batch.pieces == was.batch.pieces)
-  }
+  every id: Text { @only_changes_times_of(before, id) }
+}
+
+spec fn State.only_changes_times_of(self, before: State, id: Text) -> Bool {
+  @loads.row(id) == before.loads.row(id)
+    or (before.loads.row(id) is some(was)
+      and @loads.row(id) is some(load)
+      and load.batch.has_slot_of(was.batch)
+      and load.batch.pieces == was.batch.pieces)
 }
 
 // Keeps the annealer's waiting loads from starting before `until`, and returns the annealer.
@@ -89,17 +91,25 @@ fn State.hold_loads(edit self, annealer: Str, until: Moment, now: Moment) {
   @save_queue(ids, loads, queue.with_hold(loads, until, free_at))
 }
 
-// Whether a later load in the annealer has started or lapsed.
-fn State.is_overtaken(self, id: Str, load: Load, now: Moment) -> Bool {
+// Returns the ids of the later loads in the annealer that have started or lapsed.
+fn State.started_behind(self, id: Str, load: Load, now: Moment) -> List<Text> {
   proved require @loads.row(id) == load and load.starts < load.ends
-  claim if @runs_in_turn() { result == @has_glass_behind(load, now) }
+  claim every other in result { @has_started_behind(other, load, now) }
+  claim if @runs_in_turn() {
+    every other: Text {
+      if @has_started_behind(other, load, now) { result.has(other) }
+    }
+  }
 
   first = slot_of(id, load)
-  @slots(load.starts).any(slot => slot.id != id and slot.is_from(first) and slot.starts <= now)
+  @slots(load.starts)
+    .filter(slot => slot.is_from(first) and first.planned < slot.planned and slot.starts <= now)
+    .map(slot => slot.id)
 }
 
-spec fn has_started_behind(later: Load, first: Load, now: Moment) -> Bool {
-  later.batch.annealer == first.batch.annealer
+spec fn State.has_started_behind(self, id: Text, first: Load, now: Moment) -> Bool {
+  @loads.row(id) is some(later)
+    and later.batch.annealer == first.batch.annealer
     and first.batch.planned < later.batch.planned
     and later.starts <= now
 }
@@ -107,15 +117,16 @@ spec fn has_started_behind(later: Load, first: Load, now: Moment) -> Bool {
 // Whether other glass has started in the annealer since that load did.
 spec fn State.has_glass_behind(self, first: Load, now: Moment) -> Bool {
   any id: Text {
-    @loads.row(id) is some(later)
-      and has_started_behind(later, first, now)
-      and not later.batch.pieces.is_empty()
+    @has_started_behind(id, first, now) and has_glass(@loads.row(id))
   }
 }
 
+fn has_glass(load: Load?) -> Bool { load is some(found) and not found.batch.pieces.is_empty() }
+
 pub type BadOverrun = not_started | too_late | too_short
 
-// Makes a started load end at `until`, and returns it.
+// Makes a started load end at `until`, and returns it. The empty loads that lapsed behind it are
+// removed, since they would otherwise lie inside its run, or else come back onto the board.
 pub fn State.overrun(edit self, id: Str, until: Moment, now: Moment) -> Load {
   proved require now < until
   claim if fails { identical(self, old self) }
@@ -136,10 +147,23 @@ pub fn State.overrun(edit self, id: Str, until: Moment, now: Moment) -> Load {
   }
 
   claim @differs_only_in_loads(State { ..old self, reports: @reports })
-  claim if succeeds { @reports != old @reports and @only_changes_times(old self) }
-  claim if (old self).runs_in_turn() {
-    @runs_in_turn()
-      and every other: Text { other == id or @is_same_or_waiting(old self, other, now) }
+  claim if succeeds { @reports != old @reports }
+
+  // **No piece is lost,** and the only loads that go are the empty ones that lapsed behind it.
+  claim every other: Text {
+    @only_changes_times_of(old self, other)
+      or (@loads.row(other) is none and not has_glass((old @loads).row(other)))
+  }
+
+  claim if (old self).runs_in_turn() { @runs_in_turn() }
+  claim if succeeds and (old self).runs_in_turn() and (old @loads).row(id) is some(was) {
+    every other: Text {
+      if (old self).has_started_behind(other, was, now) {
+        @loads.row(other) is none
+      } else {
+        other == id or @is_same_or_waiting(old self, other, now)
+      }
+    }
   }
 
   claim if (old self).runs_in_turn() and (old self).has_no_gaps() { @has_no_gaps() }
@@ -147,8 +171,23 @@ pub fn State.overrun(edit self, id: Str, until: Moment, now: Moment) -> Load {
 
   load = @loads.get(id) else panic("the caller has found it")
   if now < load.starts { fail BadOverrun.not_started }
-  if load.batch.pieces.is_empty() or @is_overtaken(id, load, now) { fail BadOverrun.too_late }
+  if load.batch.pieces.is_empty() { fail BadOverrun.too_late }
+  passed = @started_behind(id, load, now)
+  if passed.any(other => has_glass(@loads.get(other))) { fail BadOverrun.too_late }
   if until < load.starts + load.batch.hours() * 1h { fail BadOverrun.too_short }
+
+  @remove_loads(passed)
+
+  // A load that one of those held up has lapsed too, so none is left waiting for nothing.
+  prove if (old self).runs_in_turn() {
+    every other: Text, ahead: Text {
+      if @loads.row(other) is some(kept) and (old self).holds_up(ahead, kept) {
+        @holds_up(ahead, kept)
+      }
+    }
+  }
+
+  prove if (old self).runs_in_turn() and (old self).has_no_gaps() { @has_no_gaps() }
 
   // The load may be done by now, but it wasn't when it started.
   (ids, loads) = @queue_from(id, load.starts)
@@ -157,4 +196,13 @@ pub fn State.overrun(edit self, id: Str, until: Moment, now: Moment) -> Load {
   @save_queue(ids, loads, [reported] + queue.with_hold(loads[1..], annealer.held_until, until))
   @reports += 1
   reported
+}
+
+fn State.remove_loads(edit self, ids: [Text]) {
+  claim @differs_only_in_loads(old self)
+  claim every id: Text {
+    @loads.row(id) == if ids.has(id) { none } else { (old @loads).row(id) }
+  }
+
+  for id in ids { @loads.remove(id) }
 }

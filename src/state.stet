@@ -115,7 +115,8 @@ pub State is saved_state.Stored {
       tx.keeps_rule("only the manager sets up the studio", tx.role >= manager_role or same_setup)
     proved require kept_setup
 
-    // A lift starts a load that's overdue at once. Any other new start is still to come.
+    // A lift starts a load that's overdue at once. Any other new start is still to come. A report
+    // may remove an empty load that has lapsed.
     starts_ahead = loads.all_new_values(
       before.loads,
       load => load.starts,
@@ -123,7 +124,10 @@ pub State is saved_state.Stored {
     )
 
     only_waiting = starts_ahead and loads.all_changes(before.loads, (_, was, now) => {
-      was is not some(load) or tx.now < load.starts or (is_report and is_overrun(load, now, tx.now))
+      was is not some(load)
+        or tx.now < load.starts
+        or (is_report and is_overrun(load, now, tx.now))
+        or (is_report and now is none and load.batch.pieces.is_empty())
     })
 
     tx.guard_rule("a load that has started can only overrun", only_waiting)

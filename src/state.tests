@@ -59,6 +59,22 @@ test "a load that has started can't be added or removed" {
   expect broken_rule(State {}, "manager", state => state.loads.put("a", load_at(0, []))) == rule
 }
 
+test "only a report removes a load that has started, and only if it's empty" {
+  (is_empty, reports, is_allowed) = each((true, 1, true), (true, 0, false), (false, 1, false))
+  var before = with_load(0)
+  if is_empty { before.loads.put("a", load_at(0, [])) }
+  broken = broken_rule(before, "manager", state => {
+    remove_with_vase(edit state)
+    state.reports = reports
+  })
+
+  expect if is_allowed {
+    broken is none
+  } else {
+    broken == "a load that has started can only overrun"
+  }
+}
+
 test "an annealer runs one load at a time" {
   rule = "an annealer runs one load at a time"
   bowl = Piece { ..piece("bowl", 4, 99), owner: "manager" }
