@@ -1,7 +1,11 @@
 // Scenes in which the board changes between the pages of the late list.
-import server/scenarios { Reply }
+import json { Json }
+import server/scenarios { Reply, move_clock }
 import ./sample { with_sample }
-import ./studio { add_annealer, add_load, add_piece, at, hold, manager, move_piece, path_of }
+import ./studio {
+  add_annealer, add_load, add_piece, at, hold, lift_hold, manager, move_piece, overrun, path_of,
+  supply_table, with_table,
+}
 
 with scenarios
 
@@ -43,5 +47,87 @@ test "a page goes by ready time, whatever the planned starts" {
     for i, hour in [22, 24, 26] {
       expect late.text_at("pieces.{i}.expected_ready") == "{at(hour)}"
     }
+  })
+}
+
+data Listed is Json { id: Text, load: Text, status: Text, expected_ready: Moment, late: Bool }
+data Page is Json { pieces: List<Listed>, next: Text? }
+
+fn read_page(list: Str, from: Str) -> Page {
+  json.decode<Page>(manager().get("/{list}?from={from}").body)
+}
+
+// Returns each piece that's late and unfinished, with its load. They're all the manager's.
+fn late_now() -> Set<(Text, Text)> {
+  var late = Set<(Text, Text)>(), from = ""
+  loop {
+    page = read_page("pieces", from)
+    for piece in page.pieces {
+      if piece.late and piece.status != "done" { late.add((piece.id, piece.load)) }
+    }
+
+    from = page.next else return late
+  }
+}
+
+const load_count = 56
+
+type Place = Int where 0 <= it < load_count
+type Hours = Int where 1 <= it <= 60
+
+type Change =
+  | hold(Place, until: Hours)
+  | lift(Place)
+  | overrun(Place, until: Hours)
+  | move(Place, to: Place)
+  | clear(Place)
+  | supply(Hours)
+  | pass(Hours)
+
+type Changes = List<Change> where it.size <= 5
+
+// The loads take turns between the annealers. A change that's refused is as good as any other.
+fn make(change: Change, kilns: [Text], pieces: [Reply]) {
+  match change {
+    :hold(place, until) => _ = hold(kilns[place % 2], until)
+    :lift(place) => _ = lift_hold(kilns[place % 2])
+    :overrun(place, until) => _ = overrun(pieces[place].text_at("load"), until)
+    :move(place, to) =>
+      _ = move_piece(manager(), path_of(pieces[place]), pieces[to].text_at("load"))
+    :clear(place) => {
+      _ = manager().delete(path_of(pieces[place]))
+      _ = manager().delete("/loads/{pieces[place].text_at("load")}")
+    }
+    :supply(hours) => _ = supply_table([(6, hours)])
+    :pass(hours) => move_clock(hours * 1h)
+  }
+}
+
+test "a piece that stays late in its load is on exactly one page, whatever else changes" (
+  is_staggered: Bool,
+  changes: Changes,
+) {
+  set_time_limit(5m)
+  with_table(() => {
+    // Unless they're staggered, the first page ends between two loads with the same planned start.
+    kilns = [add_annealer(slack_hours: 0), add_annealer(slack_hours: 0)]
+    pieces = List.filled_by(load_count, i => {
+      planned = 1 + 4 * (i / 2) + if is_staggered { i % 2 } else { 4 * (i % 2) }
+      add_piece(manager(), add_load(kilns[i % 2], planned), 6)
+    })
+
+    expect hold(kilns[0], 30).status() == 200 and hold(kilns[1], 15).status() == 200
+    var stayed = late_now()
+    first = read_page("late-pieces", "")
+    for change in changes {
+      make(change, kilns, pieces)
+      stayed = stayed.intersection(late_now())
+    }
+
+    last = read_page("late-pieces", first.next else panic("over 50 loads are late"))
+    expect first.pieces.size == 50 and last.next is none
+    for page in [first, last] { expect page.pieces.map(it => it.expected_ready).is_sorted() }
+    listed = (first.pieces + last.pieces).map(piece => (piece.id, piece.load))
+    for piece in stayed { expect listed.count(it => it == piece) == 1 }
   })
 }
