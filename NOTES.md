@@ -27,6 +27,8 @@
     than its planned start, its hold and the load before it require.
 11. The manager can report that glass is still cooling until other glass has started in that
     annealer, and no two loads with pieces ever overlap.
+12. A piece that stays late in its load is on exactly one page of the late list, whatever else
+    changes between pages.
 
 ## Other rules
 - Thickness is in whole millimeters, so round up. One between two rows takes the thicker row, and
@@ -46,7 +48,8 @@
   so a request that names it is then answered as for an unknown load.
 - A report's or a move's 400 comes before its 404 and its 409s, and a move's comes before its 403.
 - A moved piece gets the hours of the table in force, and comes last in its new load.
-- A page of `GET /late-pieces` has the late pieces of up to 50 loads.
+- A piece that's moved, or becomes late, between two pages of `GET /late-pieces` may be on both or
+  on neither.
 - An annealer runs its loads in the order of their planned starts, and no two may have the same one.
 - An empty load takes no time, and lapses when its turn comes.
 - A withdrawal, a move, a quicker table or an earlier report brings later loads forward, but never

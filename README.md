@@ -71,13 +71,14 @@ refused with 409, and the reply says which promise is in the way, though not who
 | `PUT /annealers/:id/hold` | manager | No waiting load there starts before `{until}` |
 | `DELETE /annealers/:id/hold` | manager | Lifts the hold, if one lies ahead, and gives the annealer |
 | `PUT /loads/:id/overrun` | manager | This started load ends at `{until}`, even if it was called done |
-| `GET /late-pieces` | manager | The late pieces that aren't done, soonest ready first, with `owner_name` |
+| `GET /late-pieces` | manager | The late pieces that aren't done, with `owner_name` |
 | `POST /members`, `GET /members` | manager | Adds `{name}` and shows their token once, or lists members |
 | `POST /members/:id/token`, `DELETE /members/:id/token` | manager | Replaces or revokes a token |
 | `GET /healthz` | anyone | Says whether the server is ready |
 
 The manager can also do all that a member or an owner can. If a list has a `next`, pass it as
-`?from=` for the rest.
+`?from=` for the rest. Late loads fill the pages of `GET /late-pieces` by planned start, earliest
+first, 50 to a page. Within a page, pieces come soonest ready first.
 
 Send an `Idempotency-Key` header to make a write safe to retry for a day. A token is never sent
 twice, so a retry of a write that made one gets 409 `already_done`. Replace that token to get
@@ -177,6 +178,7 @@ them.
 
 **Only tested:**
 - Sign-in, the replies, the late list and counts, and that a member's lists have only their pieces.
+- That a piece which stays late in its load is on exactly one page of the late list.
 - That a valid load can be scheduled or canceled, and that a table is taken if every annealer's
   queue takes it.
 - Which refusal a report or a move gets, and the load and times in a move's refusal.

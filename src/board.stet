@@ -39,7 +39,7 @@ pub fn view(id: Str, load: Load, now: Moment) -> LoadView {
     ends: load.ends,
     cycle_hours: load.batch.hours(),
     piece_count: load.batch.pieces.size,
-    late_count: load.batch.pieces.count(piece => load.is_late_for(piece)),
+    late_count: load.late_count(),
     free_cm2: load.batch.free_cm2(),
   }
 }

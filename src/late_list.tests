@@ -1,6 +1,6 @@
 // Scenes in which the board changes between the pages of the late list.
 import json { Json }
-import server/scenarios { Reply, move_clock }
+import server/scenarios { Reply, kill, move_clock, start }
 import ./sample { with_sample }
 import ./studio {
   add_annealer, add_load, add_piece, at, hold, lift_hold, manager, move_piece, overrun, path_of,
@@ -22,6 +22,7 @@ test "the next page has the rest, after a rescue or a shorter or longer hold" {
     expect hold(kiln, 48).status() == 200
     first = manager().get("/late-pieces")
     expect ids_in(first) == ids_of(pieces[..50])
+    expect manager().get("/late-pieces?from=nonsense").body == first.body
 
     if each(none, some(40), some(56)) is some(hour) {
       expect hold(kiln, hour).status() == 200
@@ -31,8 +32,12 @@ test "the next page has the rest, after a rescue or a shorter or longer hold" {
       }
     }
 
-    last = manager().get("/late-pieces?from={first.text_at("next")}")
-    expect ids_in(last) == ids_of(pieces[50..]) and not last.contains(`"next"`)
+    for _ in 0..2 {
+      last = manager().get("/late-pieces?from={first.text_at("next")}")
+      expect ids_in(last) == ids_of(pieces[50..]) and not last.contains(`"next"`)
+      kill()
+      start([])
+    }
   })
 }
 

@@ -175,6 +175,7 @@ pub fn Load.new(take batch: Batch, free_at: Moment) -> Load {
 }
 
 pub fn Load.is_late_for(self, piece: Piece) -> Bool { piece.promised < @ends }
+pub fn Load.late_count(self) -> Int { @batch.pieces.count(piece => @is_late_for(piece)) }
 
 // Fails with Late if the load ends after both a promise and `ready`, its end before the change.
 pub fn Load.check_promises(self, ready: Moment) {

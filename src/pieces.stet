@@ -3,13 +3,14 @@ import error
 import format
 import json { Json }
 import server/http { Created, Reply, Request, Response, SignedIn }
+import server/store
 import server/verbs { Verbs }
 import ./access { Manager }
 import ./cooling { Millimeters }
 import ./load { Area, Late, Load, Name, Piece, Status }
 import ./queue { Booking, NoRoom, NoSuchPiece, NotYours, TooThick }
 import ./refusals
-import ./state { database }
+import ./state { Slot, State, database }
 
 pub fn add_routes(edit router: http.Router<Text>) {
   router.read("GET /pieces", list_mine)
@@ -68,22 +69,41 @@ fn list_mine(caller: SignedIn<Text>, request: Request, wanted: Wanted) -> PieceL
 data LatePiece is Json { piece: format.Flat<PieceView>, owner_name: Text }
 data LateList is Json { pieces: List<LatePiece>, next: Text? }
 
-// A page has the late pieces of up to 50 loads, with the one that ends soonest first.
+// A page has the late pieces of up to 50 loads, with the one that ends soonest first. Loads fill
+// the pages by planned start and id, since those never change, and so no load can cross a cursor.
 fn list_late(_: Manager, request: Request, wanted: Wanted) -> LateList {
   now = Clock.now()
   database.read(request, state => {
-    page = state.loads.all_by(it => it.ends).after(now).page(wanted.from, 50, (id, load) => {
-      late = load.batch.pieces.filter(piece => load.is_late_for(piece))
-      if late.is_empty() { return none }
-      some(late.map(piece => LatePiece {
-        piece: format.Flat(view(id, load, piece, now)),
+    late = late_loads(state, now)
+    page = late.all().page<Slot>(wanted.from, 50, (_, slot) => slot)
+    soonest_first = page.items.sorted_by(slot => (slot.ends, slot.id[..]))
+    LateList {
+      pieces: soonest_first.flat_map(slot => late_in(state, slot.id, now)),
+      next: page.next,
+    }
+  })
+}
 
-        // A manager isn't a member, and their id is their name.
-        owner_name: state.members.get(piece.owner)?.name else piece.owner,
-      }))
-    })
+// Returns the late loads that aren't done, by planned start and id. A saved index in that order
+// would have to be walked past all those that are done.
+fn late_loads(state: State, now: Moment) -> store.Table<(Moment, Text), Slot> {
+  var late = store.Table<(Moment, Text), Slot>()
+  for slot in state.slots(now) {
+    if state.loads.read(slot.id, load => load.late_count() > 0) == true {
+      late.insert((slot.planned, slot.id), slot)
+    }
+  }
 
-    LateList { pieces: page.items.flat_map(pieces => pieces), next: page.next }
+  late
+}
+
+fn late_in(state: State, id: Str, now: Moment) -> List<LatePiece> {
+  load = state.loads.get(id) else panic("the id came from the store")
+  load.batch.pieces.filter(piece => load.is_late_for(piece)).map(piece => LatePiece {
+    piece: format.Flat(view(id, load, piece, now)),
+
+    // A manager isn't a member, and their id is their name.
+    owner_name: state.members.get(piece.owner)?.name else piece.owner,
   })
 }
 
