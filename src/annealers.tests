@@ -1,4 +1,5 @@
 import server/scenarios { anonymous, kill, move_clock, start }
+import ./sample { with_sample }
 import ./studio { add_annealer, add_load, add_piece, at, manager, with_server, with_table }
 
 with scenarios
@@ -33,6 +34,22 @@ test "new slack applies to later bookings, and leaves earlier promises alone" {
     expect manager().put("/annealers/{kiln}", tighter).text_at("name") == "Blue"
     expect add_piece(manager(), load, 6).text_at("promised_pickup") == "{at(15)}"
     expect manager().get("/pieces").text_at("pieces.0.promised_pickup") == "{at(20)}"
+  })
+}
+
+test "renaming an annealer keeps its slack" {
+  with_sample(it => {
+    path = "/annealers/{it.k}"
+    expect manager().put(path, `{"name":"K","capacity_cm2":1000,"slack_hours":48}`).status() == 200
+    renamed = manager().put(path, `{"name":"Kay","capacity_cm2":1000}`)
+    expect renamed.status() == 200 and renamed.int_at("slack_hours") == 48
+    expect add_piece(it.bo, it.a, 6).text_at("promised_pickup") == "{at(60)}"
+
+    tight = manager().put(path, `{"name":"Kay","capacity_cm2":1000,"slack_hours":0}`)
+    expect tight.int_at("slack_hours") == 0
+    with_null = `{"name":"Kay","capacity_cm2":1000,"slack_hours":null}`
+    expect manager().put(path, with_null).status() == 400
+    expect manager().post("/annealers", with_null).status() == 400
   })
 }
 
