@@ -1,6 +1,6 @@
 import server/scenarios { anonymous, kill, move_clock, start }
 import ./sample { with_sample }
-import ./studio { add_annealer, add_load, add_piece, at, manager, with_server, with_table }
+import ./studio { add_annealer, add_load, add_piece, at, hold, manager, with_server, with_table }
 
 with scenarios
 
@@ -50,6 +50,29 @@ test "renaming an annealer keeps its slack" {
     with_null = `{"name":"Kay","capacity_cm2":1000,"slack_hours":null}`
     expect manager().put(path, with_null).status() == 400
     expect manager().post("/annealers", with_null).status() == 400
+  })
+}
+
+type Edit = name(Name) | capacity_cm2(Area) | slack_hours(SlackHours)
+type Edits = List<Edit> where it.size <= 4
+
+// It compares every field that's shown, so it covers any that's added later.
+test "an edit changes what it sends, and nothing else" (slack_hours: SlackHours, edits: Edits) {
+  with_server(() => {
+    kiln = add_annealer(slack_hours)
+    var expected = json.decode<AnnealerView>(hold(kiln, 10).body)
+    for wanted in edits {
+      match wanted {
+        :name(name) => expected.name = name
+        :capacity_cm2(area) => expected.capacity_cm2 = area
+        :slack_hours(hours) => expected.slack_hours = hours
+      }
+
+      var body = json.object().put("name", expected.name).put("capacity_cm2", expected.capacity_cm2)
+      if wanted is :slack_hours(hours) { body = body.put("slack_hours", hours) }
+      expect manager().put("/annealers/{kiln}", body.finish()).body == json.encode(expected)
+      expect manager().get("/annealers").json_at("annealers.0") == json.encode(expected)
+    }
   })
 }
 
