@@ -64,7 +64,7 @@ refused with 409, and the reply says which promise is in the way, though not who
 | `GET /pieces` | members | Your own pieces, latest load first, and whether each is `late` |
 | `GET /loads/:id/pieces` | members | Your pieces in a load. The manager sees them all |
 | `GET /annealers`, `GET /cooling-table` | members | The studio's setup, with each annealer's `held_until` |
-| `POST /annealers`, `PUT /annealers/:id` | manager | Adds or replaces `{name, capacity_cm2, slack_hours}` |
+| `POST /annealers`, `PUT /annealers/:id` | manager | Adds or edits `{name, capacity_cm2, slack_hours}`. An edit without `slack_hours` keeps the slack |
 | `PUT /cooling-table` | manager | Replaces the table, for waiting loads too |
 | `POST /loads` | manager | Schedules `{annealer, planned_start}` |
 | `DELETE /loads/:id` | manager | Cancels an empty load |

@@ -14,6 +14,7 @@ pub fn add_routes(edit router: http.Router<Text>) {
 }
 
 const max_annealers = 100
+const default_slack_hours = 6
 
 pub data AnnealerView {
   id: Text,
@@ -46,11 +47,8 @@ fn list(_: SignedIn<Text>, request: Request) -> AnnealerList {
   })
 }
 
-data NewAnnealer is Json { name: Name, capacity_cm2: Area, slack_hours: SlackHours = 6 }
-
-fn NewAnnealer.row(self, held_until: Moment?) -> Annealer {
-  Annealer { name: @name, capacity_cm2: @capacity_cm2, slack_hours: @slack_hours, held_until }
-}
+data NewAnnealer { name: Name, capacity_cm2: Area, slack_hours: SlackHours? }
+NewAnnealer is Json { null_is_none = false }
 
 fn create(manager: Manager, request: Request, new: NewAnnealer) -> Response {
   database.write(request, manager, (state, tx) => {
@@ -58,7 +56,9 @@ fn create(manager: Manager, request: Request, new: NewAnnealer) -> Response {
       fail error.conflict("a studio has at most {max_annealers} annealers", code: "too_many")
     }
 
-    (id, annealer) = (tx.new_id(), new.row(none))
+    NewAnnealer { name, capacity_cm2, slack_hours } = new
+    annealer = Annealer { name, capacity_cm2, slack_hours: slack_hours else default_slack_hours }
+    id = tx.new_id()
     state.annealers.insert(id, annealer)
     Created(view(id, annealer, tx.now)).respond()
   })
@@ -73,7 +73,8 @@ fn correct(manager: Manager, request: Request, id: Str, new: NewAnnealer) -> Res
       fail error.conflict("the capacity can't change while loads are waiting", code: "has_loads")
     }
 
-    annealer = new.row(was.held_until)
+    NewAnnealer { name, capacity_cm2, slack_hours } = new
+    annealer = Annealer { ..was, name, capacity_cm2, slack_hours: slack_hours else was.slack_hours }
     state.annealers.put(id, annealer)
     http.json_of(200, view(id, annealer, tx.now))
   })
