@@ -129,6 +129,22 @@ test "a lifted hold doesn't come back when the clock is set back" {
   })
 }
 
+test "an overrun doesn't bring a load forward to before its hold was lifted" {
+  with_sample(it => {
+    move_clock(3h)
+    expect hold(it.k, 20).status() == 200
+    move_clock(9h)
+    lifted = lift_and_time(it.k)
+    move_clock(-8h)
+    expect overrun(it.a, 13).status() == 200
+    expect shown(it.b, "starts") == "{lifted}" and shown(it.b, "status") == "waiting"
+
+    expect overrun(it.a, 19).status() == 200
+    expect_run(it.b, 19, 23)
+    expect overrun(it.a, 13).status() == 200 and shown(it.b, "starts") == "{lifted}"
+  })
+}
+
 test "a booking that races with a lift is refused before it, or promised by the times after it" {
   with_sample(it => {
     expect hold(it.k, 15).status() == 200
