@@ -155,6 +155,13 @@ pub fn State.overrun(edit self, id: Str, until: Moment, now: Moment) -> Load {
       or (@loads.row(other) is none and not has_glass((old @loads).row(other)))
   }
 
+  // **No hold or lift is forgotten.**
+  claim every other: Text {
+    if (old @loads).row(other) is some(was) and @loads.row(other) is some(load) {
+      @keeps_hold(was, load)
+    }
+  }
+
   claim if (old self).runs_in_turn() { @runs_in_turn() }
   claim if succeeds and (old self).runs_in_turn() and (old @loads).row(id) is some(was) {
     every other: Text {

@@ -201,6 +201,13 @@ pub State is saved_state.Stored {
 
     tx.guard_rule("a lift makes no piece ready later", lift_delays_none)
 
+    // A load never starts before its own `held_until`, which is all that remembers a lift.
+    holds_stay = is_lift or loads.all_changes(before.loads, (_, was, now) => {
+      was is not some(held) or now is not some(load) or after.keeps_hold(held, load)
+    })
+
+    tx.guard_rule("a load keeps its hold or its lift until its annealer is held again", holds_stay)
+
     // These are about loads that the change didn't read, so they rest on invariants.stet. The guard
     // on neighbors has no line, since a proof can't follow its walk. `runs_in_turn` says more.
     if not tx.skips_proof {
@@ -208,6 +215,7 @@ pub State is saved_state.Stored {
       proved require if before.runs_in_turn() { only_waiting }
       proved require if before.runs_in_turn() { none_later }
       proved require if before.runs_in_turn() { lift_delays_none }
+      proved require if before.runs_in_turn() { holds_stay }
       proved require if before.runs_in_turn()
           and before.has_no_gaps()
           and before.misses_no_hold(tx.now) {
@@ -230,6 +238,13 @@ fn State.waiting_loads(self, now: Moment) -> List<Load> {
 
 fn State.has_capacity_of(self, load: Load) -> Bool {
   @annealers.get(load.batch.annealer)?.capacity_cm2 == load.batch.capacity_cm2
+}
+
+// Whether the load has the hold that it had, or else the one that its annealer has.
+fn State.keeps_hold(self, was: Load, now: Load) -> Bool {
+  now.batch.held_until == was.batch.held_until
+    or (now.batch.held_until is some(until)
+      and @annealers.get(now.batch.annealer)?.held_until == until)
 }
 
 fn is_no_fuller(before: Load?, after: Load) -> Bool {

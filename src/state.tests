@@ -198,8 +198,10 @@ test "only the manager reports a delay, which may make a piece late" {
   expect broken_rule(with_load(10), user, state => { _ = state.hold("kiln", hour(200), hour(0)) })
     == expected
 
+  var before = with_load(10)
+  before.annealers.put("kiln", Annealer { ..kiln, held_until: hour(11) })
   held = Load(batch(10, [piece("vase", 4, 99)]).with_hold(hour(11)), hour(0))
-  expect broken_rule(with_load(10), user, state => state.loads.put("a", held)) == expected
+  expect broken_rule(before, user, state => state.loads.put("a", held)) == expected
 }
 
 test "only a report changes a started load, and then only its end, to a time ahead" {
@@ -278,4 +280,25 @@ test "only the manager lifts a hold, which may start a load now, but not in the 
 test "a lift makes no piece ready later, even within its promise" {
   expect lift_leaving("manager", vase_from(hour(20))) is none
   expect lift_leaving("manager", vase_from(hour(20) + 1us)) == "a lift makes no piece ready later"
+}
+
+test "a load keeps its hold or its lift until its annealer is held again" {
+  rule = "a load keeps its hold or its lift until its annealer is held again"
+  (of_annealer, of_load, expected) = each<(Int?, Int?, Str?)>(
+    (none, some(18), none),
+    (none, none, some(rule)),
+    (none, some(13), some(rule)),
+    (some(13), some(13), none),
+    (some(13), some(12), some(rule)),
+  )
+  vase = batch(10, [piece("vase", 4, 99)])
+  var before = with_load(10)
+  before.loads.put("a", Load(vase.with_hold(hour(18)), hour(0)))
+  broken = broken_rule(before, "manager", state => {
+    state.annealers.put("kiln", Annealer { ..kiln, held_until: of_annealer.map(it => hour(it)) })
+    state.loads.put("a", Load(vase.with_hold(of_load.map(it => hour(it))), hour(0)))
+    state.reports += 1
+  })
+
+  expect broken == expected
 }
