@@ -1,6 +1,9 @@
 # Notes
 
 ## Open questions about the spec
+- **Should a new hold be able to end before an earlier lift?** Lift a hold at 18:00, set the clock
+  back to 10:00, and hold the annealer until 13:00. Its loads may then start at 13:00, since a new
+  hold replaces all that went before. No ticket has asked for anything else.
 - **When does a load start if its hold is lifted after its planned start?** The ticket moves it back
   to its planned start, but that's in the past, and would count hours of cooling that its glass never
   had. Rules 2 and 3 outrank the ticket, so it starts at the moment of the lift, if its annealer is
@@ -67,11 +70,11 @@
   again. Until then a booking gets 409 if the load would still run too short, and so does a
   withdrawal that would cut its cycle to less than the other pieces need. Those others can be
   withdrawn, so the manager can always empty it.
-- If such a load missed a hold, it keeps its start until the manager sends the hold again. Until
-  then, scheduling a load ahead of it gets 409. If it had overrun, it ends no sooner than was
-  reported, unless it's empty.
+- If such a load missed a hold, it keeps its start until the manager sends the hold again, or
+  reports an overrun ahead of it. Until then, scheduling a load ahead of it gets 409. If it had
+  overrun, it ends no sooner than was reported, unless it's empty.
 - A lifted hold stays lifted if the clock is set back. The loads that it held still start no sooner
-  than the moment of the lift, until the manager holds the annealer again and lifts that.
+  than the moment of the lift, until the manager holds the annealer again.
 - A request's body may be 64 KiB, which holds a table of 1,000 rows unless it's deeply indented.
 - The limits are 100 annealers, 500 loads that aren't done, 200 pieces in a load, starts up to 3,650
   days ahead, 1,000 mm, 10,000 hours of cooling, 720 hours of slack, 1,000,000 cm², and 100 bytes in

@@ -107,6 +107,8 @@ src/state.stet, and src/invariants.stet):
 - No change but a report gives a load an overrun, or changes one.
 - No change but a report makes a piece late, or makes a late one later.
 - A change that lifts a hold makes no piece ready later, even within its promise.
+- A load keeps its hold, or the moment at which that was lifted, and starts no sooner. Only a lift
+  can change that, or a change that gives the load its annealer's present hold.
 - An annealer's loads never overlap.
 
 **Proved for every route, as long as the machine's clock isn't set back:**
@@ -169,6 +171,7 @@ them.
 **Checked on every write,** which is undone if it fails:
 - No piece is lost or changed, and the caller is allowed to make the change.
 - Only a report sets an overrun or harms a promise, and a lift delays nothing.
+- No load forgets its hold or its lift.
 - No loads overlap. A started load changes only by an overrun, and goes only if it's empty, in a
   report.
 - A load gets its thickest piece's cycle, and fits its annealer. In a load that missed a table or a

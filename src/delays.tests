@@ -128,6 +128,17 @@ test "after the clock is set back, a load that missed a hold takes it when it's 
   })
 }
 
+test "after the clock is set back, an overrun starts no load during a hold that it missed" {
+  with_sample(it => {
+    move_clock(7h)
+    expect studio.hold(it.k, 20).status() == 200
+    move_clock(-3h)
+    expect_run(it.b, 12, 16)
+    expect studio.overrun(it.a, 13).status() == 200
+    expect_run(it.b, 20, 24)
+  })
+}
+
 test "an overrun delays the loads behind, and a correction puts them back" {
   with_sample(it => {
     move_clock(3h)

@@ -373,10 +373,14 @@ pub fn with_table(queue: [Load], cooling: CoolingTable) -> List<Load> {
   loads
 }
 
-// Returns the loads as they run under that hold, in an annealer that's free at `free_at`.
+// Returns the loads as they run under that hold, in an annealer that's free at `free_at`. If
+// there's no hold, each keeps its own, which may be the moment of a lift.
 pub fn with_hold(queue: [Load], held_until: Moment?, free_at: Moment) -> List<Load> {
   claim result.size == queue.size and is_back_to_back(result)
-  claim every i, load in result { load.batch == queue[i].batch.with_hold(held_until) }
+  claim every i, load in result {
+    load.batch == queue[i].batch.with_hold(held_until else queue[i].batch.held_until)
+  }
+
   claim queue.is_empty() or result[0].starts == result[0].batch.start_from(free_at)
 
   // A hold that's over by the time that the first load starts delays nothing.
@@ -390,7 +394,8 @@ pub fn with_hold(queue: [Load], held_until: Moment?, free_at: Moment) -> List<Lo
   for i, load in queue {
     invariant loads.size == i and is_back_to_back(loads)
 
-    loads.push(Load(load.batch.with_hold(held_until), loads.last()?.ends else free_at))
+    batch = load.batch.with_hold(held_until else load.batch.held_until)
+    loads.push(Load(batch, loads.last()?.ends else free_at))
   }
 
   loads
