@@ -66,6 +66,10 @@
 - Loads that are done are kept for good, and their pieces stay in `GET /pieces`.
 - Time is the machine's clock. If that's set back past a load's start, the load counts as waiting
   again. If it missed a change of capacity meanwhile, it takes no more pieces.
+- After a step back of up to a minute, such a load may be shown as `waiting` and yet refuse changes
+  with 409 `already_started`. That lasts until the clock reaches its start again, so a minute at
+  most. A larger step does the same only while the clock is within a minute before the last change
+  that was saved.
 - If such a load missed a slower table, it keeps its old cycle until the manager sends the table
   again. Until then a booking gets 409 if the load would still run too short, and so does a
   withdrawal that would cut its cycle to less than the other pieces need. Those others can be

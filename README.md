@@ -125,6 +125,12 @@ meanwhile, it keeps the old one, and the board gives no warning. A booking, a mo
 there may get 409 `conflict`. So after setting the clock back, send the table and any hold again,
 and check the loads that had started.
 
+After a step back of up to a minute, a load may be shown as `waiting` and yet refuse a booking or
+another change with 409 `already_started`. That lasts until the clock reaches its start again, so a
+minute at most. The reason is that while the clock is within a minute before the last change that
+was saved, new changes go by that change's time. A larger step has this effect only while it leaves
+the clock in that minute.
+
 **Proved of a booking, a withdrawal and a new table** (src/queue.stet, src/schedule.stet,
 src/cooling.stet). A **queue** is a waiting load and all the later ones in its annealer.
 - A piece is saved with the owner, label and size that it was booked with.
