@@ -4,11 +4,6 @@
 - **Should a new hold be able to end before an earlier lift?** Lift a hold at 18:00, set the clock
   back to 10:00, and hold the annealer until 13:00. Its loads may then start at 13:00, since a new
   hold replaces all that went before. No ticket has asked for anything else.
-- **When does a load start if its hold is lifted after its planned start?** The ticket moves it back
-  to its planned start, but that's in the past, and would count hours of cooling that its glass never
-  had. Rules 2 and 3 outrank the ticket, so it starts at the moment of the lift, if its annealer is
-  free. It then takes no more changes, and lapses if it's empty. A manager who needs time to load it
-  can shorten the hold instead.
 
 ## Rules that must always hold
 1. My promise never changes. Only the manager's report of a delay can make my piece late, or make it

@@ -89,6 +89,16 @@ An error is `{error, message}`, and the board's own 409s are `breaks_promise`, `
 overrun `not_started`, `too_late` and `too_short`. One with the code `conflict` is for a load that
 missed a new table, capacity or hold before the clock was set back.
 
+## Limits
+
+- A load that's overdue when its hold is lifted starts at the lift, for good, if its annealer is
+  free. It takes no more changes, and lapses if it's empty. After a mistaken lift, the manager
+  reports an overrun. A manager who needs time to load it can shorten the hold instead of lifting it.
+- A slower table doesn't touch a load that's cooling. If the manager lengthens its cycle, they report
+  an overrun.
+- An overrun can be corrected only to a time that's still ahead.
+- `/healthz` doesn't say whether a change can be saved.
+
 ## What's proved, and what isn't
 
 **Proved of every load** (src/load.stet):
