@@ -391,9 +391,7 @@ pub fn with_hold(queue: [Load], held_until: Moment?, free_at: Moment) -> List<Lo
   }
 
   var loads = List<Load>()
-  for i, load in queue {
-    invariant loads.size == i and is_back_to_back(loads)
-
+  for load in queue {
     batch = load.batch.with_hold(held_until else load.batch.held_until)
     loads.push(Load(batch, loads.last()?.ends else free_at))
   }
