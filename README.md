@@ -93,9 +93,9 @@ missed a new table, capacity or hold before the clock was set back.
 
 - A load that's overdue when its hold is lifted starts at the lift, for good, if its annealer is
   free. It takes no more changes, and lapses if it's empty. After a mistaken lift, the manager
-  reports an overrun. A manager who needs time to load it can shorten the hold instead of lifting it.
-- A slower table doesn't touch a load that's cooling. If the manager lengthens its cycle, they report
-  an overrun.
+  reports an overrun. A manager who needs time to load it can shorten the hold instead.
+- A slower table doesn't touch a load that's cooling. If the manager lengthens its cycle, they
+  report an overrun.
 - An overrun can be corrected only to a time that's still ahead.
 - `/healthz` doesn't say whether a change can be saved.
 

@@ -149,7 +149,7 @@ pub fn State.overrun(edit self, id: Str, until: Moment, now: Moment) -> Load {
   claim @differs_only_in_loads(State { ..old self, reports: @reports })
   claim if succeeds { @reports != old @reports }
 
-  // **No piece is lost,** and the only loads that go are the empty ones that lapsed behind it.
+  // **No piece is lost,** since only an empty load can go.
   claim every other: Text {
     @only_changes_times_of(old self, other)
       or (@loads.row(other) is none and not has_glass((old @loads).row(other)))
@@ -163,6 +163,8 @@ pub fn State.overrun(edit self, id: Str, until: Moment, now: Moment) -> Load {
   }
 
   claim if (old self).runs_in_turn() { @runs_in_turn() }
+
+  // The loads that lapsed behind it go, and no other that has started is touched.
   claim if succeeds and (old self).runs_in_turn() and (old @loads).row(id) is some(was) {
     every other: Text {
       if (old self).has_started_behind(other, was, now) {
