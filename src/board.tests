@@ -1,5 +1,6 @@
 import server/scenarios { move_clock }
-import ./sample { shown, with_sample }
+import ./replies { shown }
+import ./sample { with_sample }
 import ./studio {
   add_annealer, add_load, add_member, add_piece, at, manager, schedule, with_server, with_table,
 }
@@ -69,7 +70,7 @@ test "a waiting load refuses a piece only while the clock is within a minute bef
     expect add_piece(it.bo, it.b, 6).status() == 201
     move_clock(idle)
     move_clock(-step)
-    expect shown(it.a, "status") == "waiting"
+    expect shown(it.a)?.status == "waiting"
     booked = add_piece(it.bo, it.a, 6)
     expect if is_refused {
       booked.text_at("error") == "already_started"

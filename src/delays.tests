@@ -1,6 +1,7 @@
 import tasks
 import server/scenarios { kill, move_clock, start }
-import ./sample { expect_broken, expect_run, shown, with_sample }
+import ./replies { expect_broken, expect_run, shown }
+import ./sample { with_sample }
 import ./studio { add_piece, at, manager, path_of, schedule, supply_table, until }
 
 with scenarios
@@ -13,7 +14,7 @@ test "a hold delays the waiting loads, outlasts an edit and a crash, and can be 
       expect_run(it.a, 15, 19)
       expect_run(it.b, 19, 23)
       expect_run(it.c, 13, 13)
-      expect shown(it.a, "late_count") == "1" and shown(it.b, "late_count") == "1"
+      expect shown(it.a)?.late_count == 1 and shown(it.b)?.late_count == 1
       expect it.ann.get("/pieces").json_at("pieces.0.late") == "true"
 
       late = manager().get("/late-pieces")
@@ -35,7 +36,7 @@ test "a hold delays the waiting loads, outlasts an edit and a crash, and can be 
     expect studio.hold(it.k, 14).status() == 200
     expect_run(it.a, 14, 18)
     expect_run(it.b, 18, 22)
-    expect shown(it.a, "late_count") == "0" and shown(it.b, "late_count") == "0"
+    expect shown(it.a)?.late_count == 0 and shown(it.b)?.late_count == 0
     expect manager().get("/late-pieces").body == `{"pieces":[]}`
     expect studio.hold(it.k, 7).status() == 200
     expect_run(it.a, 8, 12)
@@ -71,7 +72,7 @@ test "while pieces are late, a booking or a table is refused only if it makes on
   with_sample(it => {
     expect studio.hold(it.k, 15).status() == 200
     move_clock(3h)
-    expect shown(it.a, "status") == "waiting"
+    expect shown(it.a)?.status == "waiting"
     cup = add_piece(it.bo, it.a, 6)
     expect cup.status() == 201 and cup.text_at("promised_pickup") == "{at(25)}"
     expect cup.json_at("late") == "false"
@@ -81,7 +82,7 @@ test "while pieces are late, a booking or a table is refused only if it makes on
     expect supply_table([(6, 3), (12, 8)]).status() == 200
     expect_run(it.a, 15, 18)
     expect_run(it.b, 18, 21)
-    expect shown(it.a, "late_count") == "0" and shown(it.b, "late_count") == "0"
+    expect shown(it.a)?.late_count == 0 and shown(it.b)?.late_count == 0
   })
 }
 
@@ -154,7 +155,7 @@ test "an overrun delays the loads behind, and a correction puts them back" {
     start([])
     expect_run(it.a, 8, 19)
     expect_run(it.b, 19, 23)
-    expect shown(it.b, "late_count") == "1"
+    expect shown(it.b)?.late_count == 1
 
     expect studio.overrun(it.a, 12).status() == 200
     expect manager().get("/loads").body == before
@@ -175,11 +176,11 @@ test "a load that was called done can overrun, unless a later one has started" {
     move_clock(390m)
     expect studio.overrun(it.a, 14).text_at("error") == "too_late"
     move_clock(270m)
-    expect shown(it.b, "status") is none
+    expect shown(it.b) is none
     expect studio.overrun(it.a, 23).text_at("error") == "too_late"
 
     expect studio.overrun(it.b, 23).status() == 200
-    expect shown(it.b, "status") == "cooling"
+    expect shown(it.b)?.status == "cooling"
     mine = it.bo.get("/pieces")
     expect mine.text_at("pieces.0.status") == "cooling" and mine.json_at("pieces.0.late") == "true"
     expect mine.text_at("pieces.0.expected_ready") == "{at(23)}"
@@ -198,7 +199,7 @@ test "an empty load that lapsed doesn't stop an overrun, and stays off the board
       expect mine.text_at("pieces.0.status") == "cooling"
       expect mine.text_at("pieces.0.expected_ready") == "{at(14)}"
       expect_run(d, 14, 18)
-      expect shown(it.b, "status") is none and add_piece(it.bo, it.b, 6).status() == 404
+      expect shown(it.b) is none and add_piece(it.bo, it.b, 6).status() == 404
       kill()
       start([])
     }
@@ -206,7 +207,7 @@ test "an empty load that lapsed doesn't stop an overrun, and stays off the board
     sooner = json.object().put("until", "{at(12) + 30m}").finish()
     expect manager().put("/loads/{it.a}/overrun", sooner).status() == 200
     expect_run(d, 13, 17)
-    expect shown(it.b, "status") is none
+    expect shown(it.b) is none
   })
 }
 
@@ -234,7 +235,7 @@ test "a load that lapsed can't overrun, but the one before it can" {
     expect manager().get("/loads").int_at("loads.size") == 2
     expect_run(it.a, 8, 17)
     expect_run(f, 17, 17)
-    expect shown(it.a, "status") == "cooling" and shown(f, "status") == "waiting"
+    expect shown(it.a)?.status == "cooling" and shown(f)?.status == "waiting"
   })
 }
 

@@ -1,7 +1,8 @@
 // Scenes in which the manager lifts a hold.
 import tasks
 import server/scenarios { Reply, kill, move_clock, power_loss, start }
-import ./sample { expect_broken, expect_run, lift_and_time, shown, with_sample }
+import ./replies { expect_broken, expect_run, lift_and_time, shown }
+import ./sample { with_sample }
 import ./studio { add_piece, at, hold, lift_hold, manager, overrun, path_of, schedule }
 
 with scenarios
@@ -25,7 +26,7 @@ test "a lift puts the loads back, and outlasts a crash" {
     for _ in 0..2 {
       expect_run(it.a, 8, 12)
       expect_run(it.b, 12, 16)
-      expect shown(it.a, "late_count") == "0" and shown(it.b, "late_count") == "0"
+      expect shown(it.a)?.late_count == 0 and shown(it.b)?.late_count == 0
       expect count_late() == 0 and it.ann.get("/pieces").contains(it.vase.body)
       kill()
       start([])
@@ -83,7 +84,7 @@ test "a lift leaves a started load and its overrun alone" {
     expect_lifted(it.k)
     expect_run(it.a, 8, 13)
     expect_run(it.b, 13, 17)
-    expect shown(it.a, "status") == "cooling" and count_late() == 0
+    expect shown(it.a)?.status == "cooling" and count_late() == 0
   })
 }
 
@@ -105,9 +106,9 @@ test "a load whose planned start has passed starts at the lift, and gets its who
     move_clock(8h)
     lifted = lift_and_time(it.k)
     expect_lifted(it.j)
-    expect shown(it.a, "starts") == "{lifted}" and shown(it.a, "ends") == "{lifted + 4h}"
-    expect shown(it.b, "starts") == "{lifted + 4h}" and shown(it.b, "ends") == "{lifted + 8h}"
-    expect shown(it.a, "status") == "cooling" and shown(it.c, "status") is none
+    expect shown(it.a)?.starts == lifted and shown(it.a)?.ends == lifted + 4h
+    expect shown(it.b)?.starts == lifted + 4h and shown(it.b)?.ends == lifted + 8h
+    expect shown(it.a)?.status == "cooling" and shown(it.c) is none
     expect it.ann.delete(path_of(it.vase)).text_at("error") == "already_started"
   })
 }
@@ -121,7 +122,7 @@ test "a lifted hold doesn't come back when the clock is set back" {
     move_clock(-4h)
     expect manager().get("/annealers").body == before
     expect schedule(it.k, 7).text_at("starts") == "{at(7)}"
-    expect shown(it.a, "starts") == "{lifted}"
+    expect shown(it.a)?.starts == lifted
 
     expect hold(it.k, 15).status() == 200
     expect_lifted(it.k)
@@ -137,11 +138,11 @@ test "an overrun doesn't bring a load forward to before its hold was lifted" {
     lifted = lift_and_time(it.k)
     move_clock(-8h)
     expect overrun(it.a, 13).status() == 200
-    expect shown(it.b, "starts") == "{lifted}" and shown(it.b, "status") == "waiting"
+    expect shown(it.b)?.starts == lifted and shown(it.b)?.status == "waiting"
 
     expect overrun(it.a, 19).status() == 200
     expect_run(it.b, 19, 23)
-    expect overrun(it.a, 13).status() == 200 and shown(it.b, "starts") == "{lifted}"
+    expect overrun(it.a, 13).status() == 200 and shown(it.b)?.starts == lifted
   })
 }
 

@@ -4,7 +4,8 @@ import tasks
 import server/access_test { Customer }
 import server/request_search
 import server/scenarios { Reply, TestClient, move_clock, power_loss, start }
-import ./sample { Sample, expect_run, with_sample }
+import ./replies { expect_run }
+import ./sample { Sample, with_sample }
 import ./studio {
   add_annealer, add_load, add_member, add_piece, at, enroll, holder_of, manager, move_piece,
   path_of, supply_table, with_table,

@@ -2,7 +2,7 @@
 // each one. The model calls none of the server's code. It keeps no loads' times, and
 // replays an annealer's whole history to find out when a load runs.
 import server/scenarios { Reply, TestClient, kill, move_clock, start }
-import ./sample { expect_broken_at, lift_and_time }
+import ./replies { expect_broken_at, lift_and_time, read_board }
 import ./studio {
   add_annealer, add_member, add_piece, at, hold, manager, move_piece, overrun, schedule,
   supply_table, with_server,
@@ -285,29 +285,25 @@ fn Model.act(edit self, studio: Studio, action: Action) {
 
 fn Model.compare(self) {
   expect @fault(self) is none
-  board = manager().get("/loads")
+  board = read_board()
   var unfinished = 0, late = List<Text>()
   for i, firing in @firings {
     (starts, ends) = @times(i)
     if @has_passed(ends) { continue }
     unfinished += 1
-    row = List
-        .filled_by(board.int_at("loads.size"), n => "loads.{n}")
-        .first_where(it => board.text_at("{it}.id") == firing.id)
-      else panic("a load is missing")
-    expect board.text_at("{row}.starts") == "{starts}"
-    expect board.text_at("{row}.ends") == "{ends}"
-    expect board.int_at("{row}.piece_count") == firing.pieces.size
-    expect board.int_at("{row}.free_cm2") == shelf_cm2 - firing.pieces.sum(piece => piece.cm2)
+    entry = board.entry(firing.id) else panic("a load is missing")
+    expect entry.starts == starts and entry.ends == ends
+    expect entry.piece_count == firing.pieces.size
+    expect entry.free_cm2 == shelf_cm2 - firing.pieces.sum(piece => piece.cm2)
     late_here = firing.pieces.filter(piece => piece.promised < ends).map(piece => piece.id)
-    expect board.int_at("{row}.late_count") == late_here.size
+    expect entry.late_count == late_here.size
     late += late_here
   }
 
   listed = manager().get("/late-pieces")
   ids = List.filled_by(listed.int_at("pieces.size"), n => listed.text_at("pieces.{n}.id"))
   expect ids.sorted() == late.sorted()
-  expect board.int_at("loads.size") == unfinished
+  expect board.loads.size == unfinished
 }
 
 test "the server agrees with a plain model" (is_delayed: Bool, actions: Actions) {

@@ -1,7 +1,8 @@
 // Scenes in which a piece is moved to another load.
 import tasks
 import server/scenarios { move_clock }
-import ./sample { expect_broken, expect_run, shown, with_sample }
+import ./replies { expect_broken, expect_run, shown }
+import ./sample { with_sample }
 import ./studio { add_piece, at, hold, manager, move_piece, overrun, path_of, supply_table }
 
 with scenarios
@@ -113,7 +114,7 @@ test "a piece that leaves a load which missed a table gets the new hours, and cu
     move_clock(-3h)
     expect move_piece(it.ann, path_of(thick), it.c).text_at("error") == "conflict"
     expect move_piece(it.ann, path_of(it.vase), it.c).status() == 200
-    expect shown(it.c, "cycle_hours") == "5"
+    expect shown(it.c)?.cycle_hours == 5
     expect move_piece(it.ann, path_of(thick), it.c).text_at("error") == "too_thick"
   })
 }
