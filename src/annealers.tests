@@ -1,6 +1,8 @@
 import server/scenarios { anonymous, kill, move_clock, start }
 import ./sample { with_sample }
-import ./studio { add_annealer, add_load, add_piece, at, hold, manager, with_server, with_table }
+import ./studio {
+  add_annealer, add_load, add_piece, at, edit_annealer, hold, manager, with_server, with_table,
+}
 
 with scenarios
 
@@ -30,8 +32,7 @@ test "new slack applies to later bookings, and leaves earlier promises alone" {
     kiln = add_annealer()
     load = add_load(kiln, 10)
     expect add_piece(manager(), load, 6).status() == 201
-    tighter = `{"name":"Blue","capacity_cm2":1000,"slack_hours":1}`
-    expect manager().put("/annealers/{kiln}", tighter).text_at("name") == "Blue"
+    expect edit_annealer(kiln, "Blue", 1_000, slack_hours: 1).text_at("name") == "Blue"
     expect add_piece(manager(), load, 6).text_at("promised_pickup") == "{at(15)}"
     expect manager().get("/pieces").text_at("pieces.0.promised_pickup") == "{at(20)}"
   })
@@ -39,16 +40,15 @@ test "new slack applies to later bookings, and leaves earlier promises alone" {
 
 test "renaming an annealer keeps its slack" {
   with_sample(it => {
-    path = "/annealers/{it.k}"
-    expect manager().put(path, `{"name":"K","capacity_cm2":1000,"slack_hours":48}`).status() == 200
-    renamed = manager().put(path, `{"name":"Kay","capacity_cm2":1000}`)
+    expect edit_annealer(it.k, "K", 1_000, slack_hours: 48).status() == 200
+    renamed = edit_annealer(it.k, "Kay", 1_000)
     expect renamed.status() == 200 and renamed.int_at("slack_hours") == 48
     expect add_piece(it.bo, it.a, 6).text_at("promised_pickup") == "{at(60)}"
 
-    tight = manager().put(path, `{"name":"Kay","capacity_cm2":1000,"slack_hours":0}`)
+    tight = edit_annealer(it.k, "Kay", 1_000, slack_hours: 0)
     expect tight.int_at("slack_hours") == 0
     with_null = `{"name":"Kay","capacity_cm2":1000,"slack_hours":null}`
-    expect manager().put(path, with_null).status() == 400
+    expect manager().put("/annealers/{it.k}", with_null).status() == 400
     expect manager().post("/annealers", with_null).status() == 400
   })
 }
@@ -68,9 +68,9 @@ test "an edit changes what it sends, and nothing else" (slack_hours: SlackHours,
         :slack_hours(hours) => expected.slack_hours = hours
       }
 
-      var body = json.object().put("name", expected.name).put("capacity_cm2", expected.capacity_cm2)
-      if wanted is :slack_hours(hours) { body = body.put("slack_hours", hours) }
-      expect manager().put("/annealers/{kiln}", body.finish()).body == json.encode(expected)
+      sent_slack: Int? = if wanted is :slack_hours(hours) { hours } else { none }
+      edited = edit_annealer(kiln, expected.name, expected.capacity_cm2, sent_slack)
+      expect edited.body == json.encode(expected)
       expect manager().get("/annealers").json_at("annealers.0") == json.encode(expected)
     }
   })
@@ -80,10 +80,9 @@ test "an annealer's capacity can change only while none of its loads is waiting"
   with_server(() => {
     (busy, idle) = (add_annealer(), add_annealer())
     _ = add_load(busy, 10)
-    smaller = `{"name":"Blue","capacity_cm2":500}`
-    expect manager().put("/annealers/{busy}", smaller).text_at("error") == "has_loads"
-    expect manager().put("/annealers/nowhere", smaller).status() == 404
-    expect manager().put("/annealers/{idle}", smaller).status() == 200
+    expect edit_annealer(busy, "Blue", 500).text_at("error") == "has_loads"
+    expect edit_annealer("nowhere", "Blue", 500).status() == 404
+    expect edit_annealer(idle, "Blue", 500).status() == 200
     expect studio.schedule(idle, 10).int_at("free_cm2") == 500
   })
 }
@@ -94,7 +93,7 @@ test "a load can't be filled to an old capacity after the clock is set back" {
     load = add_load(kiln, 10)
     vase = add_piece(manager(), load, 6)
     move_clock(11h)
-    expect manager().put("/annealers/{kiln}", `{"name":"Blue","capacity_cm2":500}`).status() == 200
+    expect edit_annealer(kiln, "Blue", 500).status() == 200
 
     move_clock(-2h)
     expect add_piece(manager(), load, 6, area_cm2: 900).status() == 409

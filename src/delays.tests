@@ -2,7 +2,9 @@ import tasks
 import server/scenarios { kill, move_clock, start }
 import ./replies { expect_broken, expect_run, shown }
 import ./sample { with_sample }
-import ./studio { add_piece, at, manager, path_of, schedule, supply_table, until }
+import ./studio {
+  add_piece, at, edit_annealer, manager, path_of, schedule, send_hold, send_overrun, supply_table,
+}
 
 with scenarios
 
@@ -27,7 +29,7 @@ test "a hold delays the waiting loads, outlasts an edit and a crash, and can be 
         }
       }
 
-      renamed = manager().put("/annealers/{it.k}", `{"name":"Kay","capacity_cm2":1000}`)
+      renamed = edit_annealer(it.k, "Kay", 1_000)
       expect renamed.text_at("held_until") == "{at(15)}"
       kill()
       start([])
@@ -46,7 +48,7 @@ test "a hold delays the waiting loads, outlasts an edit and a crash, and can be 
 test "a hold needs the manager, an annealer and a time in the next ten years" {
   with_sample(it => {
     for hour in [5, 6, 7 + 3_650 * 24] { expect studio.hold(it.k, hour).status() == 400 }
-    expect it.ann.put("/annealers/{it.k}/hold", until(15)).status() == 403
+    expect send_hold(it.ann, it.k, at(15)).status() == 403
     expect studio.hold("nowhere", 15).status() == 404
     expect it.ann.get("/annealers").json_at("annealers.0.held_until") == "null"
     expect studio.hold(it.k, 6 + 3_650 * 24).status() == 200
@@ -145,8 +147,7 @@ test "an overrun delays the loads behind, and a correction puts them back" {
     move_clock(3h)
     before = manager().get("/loads").body
     expect studio.overrun(it.b, 19).text_at("error") == "not_started"
-    just_short = json.object().put("until", "{at(12) - 1m}").finish()
-    expect manager().put("/loads/{it.a}/overrun", just_short).text_at("error") == "too_short"
+    expect send_overrun(manager(), it.a, at(12) - 1m).text_at("error") == "too_short"
 
     reported = studio.overrun(it.a, 19)
     expect reported.status() == 200 and reported.text_at("status") == "cooling"
@@ -166,7 +167,7 @@ test "an overrun needs the manager, a load and a time in the next ten years" {
   with_sample(it => {
     move_clock(3h)
     for hour in [9, 10 + 3_650 * 24] { expect studio.overrun(it.a, hour).status() == 400 }
-    expect it.ann.put("/loads/{it.a}/overrun", until(15)).status() == 403
+    expect send_overrun(it.ann, it.a, at(15)).status() == 403
     expect studio.overrun("nowhere", 15).status() == 404
   })
 }
@@ -204,8 +205,7 @@ test "an empty load that lapsed doesn't stop an overrun, and stays off the board
       start([])
     }
 
-    sooner = json.object().put("until", "{at(12) + 30m}").finish()
-    expect manager().put("/loads/{it.a}/overrun", sooner).status() == 200
+    expect send_overrun(manager(), it.a, at(12) + 30m).status() == 200
     expect_run(d, 13, 17)
     expect shown(it.b) is none
   })
@@ -254,7 +254,7 @@ test "neither a full board nor a new table or capacity refuses an overrun" {
   with_sample(it => {
     move_clock(11h)
     expect supply_table([(3, 40)]).status() == 200
-    expect manager().put("/annealers/{it.k}", `{"name":"Kay","capacity_cm2":1}`).status() == 200
+    expect edit_annealer(it.k, "Kay", 1).status() == 200
     for hour in 100..600 { _ = studio.add_load(it.j, hour) }
     expect studio.overrun(it.b, 23).int_at("cycle_hours") == 4
     expect studio.overrun(it.b, 18).status() == 200

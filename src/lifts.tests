@@ -1,9 +1,11 @@
 // Scenes in which the manager lifts a hold.
 import tasks
-import server/scenarios { Reply, kill, move_clock, power_loss, start }
+import server/scenarios { kill, move_clock, power_loss, start }
 import ./replies { expect_broken, expect_run, lift_and_time, shown }
 import ./sample { with_sample }
-import ./studio { add_piece, at, hold, lift_hold, manager, overrun, path_of, schedule }
+import ./studio {
+  add_piece, at, hold, lift_hold, manager, overrun, path_of, schedule, send_lift, with_key,
+}
 
 with scenarios
 
@@ -11,10 +13,6 @@ fn expect_lifted(annealer: Str) {
   reply = lift_hold(annealer)
   expect reply.status() == 200 and reply.text_at("id") == annealer
   expect reply.json_at("held_until") == "null" and manager().get("/annealers").contains(reply.body)
-}
-
-fn lift_with_key(annealer: Str) -> Reply {
-  manager().with_header("idempotency-key", "lift").delete("/annealers/{annealer}/hold")
 }
 
 fn count_late() -> Int { manager().get("/late-pieces").int_at("pieces.size") }
@@ -40,7 +38,7 @@ test "a lift needs the manager and an annealer, and leaves other annealers held"
   with_sample(it => {
     other = hold(it.j, 20)
     expect hold(it.k, 15).status() == 200 and other.text_at("held_until") == "{at(20)}"
-    expect it.ann.delete("/annealers/{it.k}/hold").status() == 403
+    expect send_lift(it.ann, it.k).status() == 403
     expect_run(it.a, 15, 19)
     expect lift_hold("nowhere").status() == 404
 
@@ -91,9 +89,10 @@ test "a lift leaves a started load and its overrun alone" {
 test "a retried lift leaves a newer hold in place, even if the first had nothing to lift" {
   with_sample(it => {
     if each(true, false) { expect hold(it.k, 15).status() == 200 }
-    first = lift_with_key(it.k)
+    retrier = with_key(manager(), "lift")
+    first = send_lift(retrier, it.k)
     held = hold(it.k, 14)
-    retry = lift_with_key(it.k)
+    retry = send_lift(retrier, it.k)
     expect first.status() == 200 and retry.status() == 200 and retry.body == first.body
     expect held.text_at("held_until") == "{at(14)}" and it.ann.get("/annealers").contains(held.body)
     expect_run(it.a, 14, 18)
@@ -166,14 +165,15 @@ test "a booking that races with a lift is refused before it, or promised by the 
 test "whatever fails, a lift is saved whole or not at all, and is kept if it was acknowledged" {
   with_sample(it => {
     held = hold(it.k, 15)
-    reply = simulate(() => lift_with_key(it.k))
+    retrier = with_key(manager(), "lift")
+    reply = simulate(() => send_lift(retrier, it.k))
     power_loss()
     start([])
     if it.ann.get("/annealers").contains(held.body) {
       expect reply.end is not :status(200)
       expect_run(it.a, 15, 19)
       expect_run(it.b, 19, 23)
-      expect lift_with_key(it.k).status() == 200
+      expect send_lift(retrier, it.k).status() == 200
     }
 
     expect_run(it.a, 8, 12)

@@ -3,12 +3,12 @@
 import tasks
 import server/access_test { Customer }
 import server/request_search
-import server/scenarios { Reply, TestClient, move_clock, power_loss, start }
+import server/scenarios { Reply, move_clock, power_loss, start }
 import ./replies { expect_run }
 import ./sample { Sample, with_sample }
 import ./studio {
   add_annealer, add_load, add_member, add_piece, at, enroll, holder_of, manager, move_piece,
-  path_of, supply_table, with_table,
+  path_of, send_hold, send_overrun, supply_usual_table, with_key, with_table,
 }
 
 with scenarios
@@ -17,14 +17,18 @@ test "whatever fails, a booking that was acknowledged is kept, and a retry doesn
   with_table(() => {
     (ann, kiln) = (add_member("ann"), add_annealer(slack_hours: 12))
     loads = [add_load(kiln, 10), add_load(kiln, 11), add_load(kiln, 12)]
-    replies = simulate(() => tasks.map_index(2, i => book_with_key(ann, loads[i])))
+    replies =
+      simulate(() => tasks.map_index(2, i => { add_piece(with_key(ann, loads[i]), loads[i], 6) }))
 
     saved = ann.get("/pieces")
     for reply in replies {
       if reply.end is :status(201) { expect saved.contains(reply.text_at("id")) }
     }
 
-    for load in loads[..2] { expect book_with_key(ann, load).status() == 201 }
+    for load in loads[..2] {
+      expect add_piece(with_key(ann, load), load, 6).status() == 201
+    }
+
     power_loss()
     start([])
     expect ann.get("/pieces").int_at("pieces.size") == 2
@@ -35,10 +39,10 @@ test "whatever fails, a booking that was acknowledged is kept, and a retry doesn
 test "whatever fails, reports and moves are kept, and a moved piece is in exactly one load" {
   with_sample(it => {
     move_clock(3h)
-    _ = simulate(() => tasks.map_index(3, i => send_with_key(it, i)))
+    _ = simulate(() => tasks.map_index(3, i => report_or_move(it, i)))
     expect it.bo.get("/pieces").int_at("pieces.size") == 1
 
-    replies = List.filled_by(3, i => send_with_key(it, i))
+    replies = List.filled_by(3, i => report_or_move(it, i))
     expect replies.all(reply => reply.status() == 200)
     power_loss()
     start([])
@@ -48,21 +52,17 @@ test "whatever fails, reports and moves are kept, and a moved piece is in exactl
 
     // A retry gets the first reply, even once it would be refused.
     move_clock(12h)
-    for i, reply in replies { expect send_with_key(it, i).body == reply.body }
+    for i, reply in replies { expect report_or_move(it, i).body == reply.body }
   })
 }
 
-fn send_with_key(scene: Sample, number: Int) -> Reply {
-  client = manager().with_header("idempotency-key", "request-{number}")
+fn report_or_move(scene: Sample, number: Int) -> Reply {
+  client = with_key(manager(), "request-{number}")
   match number {
-    0 => client.put("/annealers/{scene.k}/hold", studio.until(20))
-    1 => client.put("/loads/{scene.a}/overrun", studio.until(19))
+    0 => send_hold(client, scene.k, at(20))
+    1 => send_overrun(client, scene.a, at(19))
     else => move_piece(client, path_of(scene.bowl), scene.c)
   }
-}
-
-fn book_with_key(member: TestClient, load: Str) -> Reply {
-  add_piece(member.with_header("idempotency-key", load), load, 6)
 }
 
 // The annealers and their loads belong to the whole studio, and not to a member.
@@ -79,7 +79,7 @@ fn with_loads(scene: fn()) {
 }
 
 fn set_up_customer(name: Str) -> Customer {
-  expect supply_table([(6, 4), (12, 8), (25, 16), (50, 40)]).status() == 200
+  supply_usual_table()  // The other customer's generated requests may have replaced it.
   issued = enroll(name)
   member = holder_of(name, issued)
 

@@ -3,7 +3,8 @@
 import server/scenarios { Reply, TestClient, anonymous }
 import server/two_worlds
 import ./studio {
-  add_annealer, add_load, add_member, add_piece, manager, move_piece, path_of, with_table,
+  add_annealer, add_load, add_member, add_piece, at, manager, move_piece, path_of, send_overrun,
+  with_table,
 }
 
 with scenarios
@@ -21,7 +22,7 @@ fn probe(bo: TestClient, loads: [Text], hidden: Reply) {
   expect add_piece(bo, loads[1], 6, area_cm2: 901).text_at("error") == "no_room"
   expect bo.delete(path_of(hidden)).status() == 403
   expect move_piece(bo, path_of(hidden), loads[0]).status() == 403
-  expect bo.put("/loads/{loads[1]}/overrun", studio.until(99)).status() == 403
+  expect send_overrun(bo, loads[1], at(99)).status() == 403
   expect add_piece(bo, loads[1], 6).status() == 201
 }
 

@@ -18,6 +18,11 @@ pub fn holder_of(name: Str, issued: Reply) -> TestClient {
   as_user(name).with_header("authorization", "Bearer {issued.text_at("token")}")
 }
 
+// Returns a client whose write is safe to retry.
+pub fn with_key(client: TestClient, key: Str) -> TestClient {
+  client.with_header("idempotency-key", key)
+}
+
 pub fn enroll(name: Str) -> Reply {
   manager().post("/members", json.object().put("name", name).finish())
 }
@@ -28,6 +33,12 @@ pub fn add_member(name: Str) -> TestClient { holder_of(name, enroll(name)) }
 pub fn add_annealer(slack_hours: Int = 6) -> Text {
   body = json.object().put("name", "Big Blue").put("capacity_cm2", 1_000)
   manager().post("/annealers", body.put("slack_hours", slack_hours).finish()).text_at("id")
+}
+
+pub fn edit_annealer(id: Str, name: Str, capacity_cm2: Int, slack_hours: Int? = none) -> Reply {
+  var body = json.object().put("name", name).put("capacity_cm2", capacity_cm2)
+  if slack_hours is some(hours) { body = body.put("slack_hours", hours) }
+  manager().put("/annealers/{id}", body.finish())
 }
 
 // Each row is a thickness and its hours.
@@ -47,10 +58,14 @@ pub fn schedule(annealer: Str, hour: Int) -> Reply {
 
 pub fn add_load(annealer: Str, hour: Int) -> Text { schedule(annealer, hour).text_at("id") }
 
-// Like `with_server`, in a studio that has a cooling table.
+pub fn supply_usual_table() {
+  expect supply_table([(6, 4), (12, 8), (25, 16), (50, 40)]).status() == 200
+}
+
+// Like `with_server`, in a studio that has the usual table.
 pub fn with_table(scene: fn()) {
   with_server(() => {
-    expect supply_table([(6, 4), (12, 8), (25, 16), (50, 40)]).status() == 200
+    supply_usual_table()
     scene()
   })
 }
@@ -65,17 +80,24 @@ pub fn path_of(piece: Reply) -> Text {
   "/loads/{piece.text_at("load")}/pieces/{piece.text_at("id")}"
 }
 
-pub fn until(hour: Int) -> Text { json.object().put("until", "{at(hour)}").finish() }
+fn report(until: Moment) -> Text { json.object().put("until", "{until}").finish() }
 
-pub fn hold(annealer: Str, hour: Int) -> Reply {
-  manager().put("/annealers/{annealer}/hold", until(hour))
+pub fn send_hold(client: TestClient, annealer: Str, until: Moment) -> Reply {
+  client.put("/annealers/{annealer}/hold", report(until))
 }
 
-pub fn lift_hold(annealer: Str) -> Reply { manager().delete("/annealers/{annealer}/hold") }
-
-pub fn overrun(load: Str, hour: Int) -> Reply {
-  manager().put("/loads/{load}/overrun", until(hour))
+pub fn send_lift(client: TestClient, annealer: Str) -> Reply {
+  client.delete("/annealers/{annealer}/hold")
 }
+
+pub fn send_overrun(client: TestClient, load: Str, until: Moment) -> Reply {
+  client.put("/loads/{load}/overrun", report(until))
+}
+
+// These three are the usual case, in which the manager sends it, and any time is on the hour.
+pub fn hold(annealer: Str, hour: Int) -> Reply { send_hold(manager(), annealer, at(hour)) }
+pub fn lift_hold(annealer: Str) -> Reply { send_lift(manager(), annealer) }
+pub fn overrun(load: Str, hour: Int) -> Reply { send_overrun(manager(), load, at(hour)) }
 
 pub fn move_piece(member: TestClient, path: Str, load: Str) -> Reply {
   member.post("{path}/move", json.object().put("load", load).finish())
