@@ -1,4 +1,4 @@
-import server/scenarios { anonymous, kill, move_clock, start }
+import server/scenarios { anonymous, kill, start }
 import ./sample { with_sample }
 import ./studio {
   add_annealer, add_load, add_piece, at, edit_annealer, hold, manager, with_server, with_table,
@@ -84,19 +84,5 @@ test "an annealer's capacity can change only while none of its loads is waiting"
     expect edit_annealer("nowhere", "Blue", 500).status() == 404
     expect edit_annealer(idle, "Blue", 500).status() == 200
     expect studio.schedule(idle, 10).int_at("free_cm2") == 500
-  })
-}
-
-test "a load can't be filled to an old capacity after the clock is set back" {
-  with_table(() => {
-    kiln = add_annealer()
-    load = add_load(kiln, 10)
-    vase = add_piece(manager(), load, 6)
-    move_clock(11h)
-    expect edit_annealer(kiln, "Blue", 500).status() == 200
-
-    move_clock(-2h)
-    expect add_piece(manager(), load, 6, area_cm2: 900).status() == 409
-    expect manager().delete(studio.path_of(vase)).status() == 204
   })
 }

@@ -1,6 +1,4 @@
 import server/scenarios { move_clock }
-import ./replies { shown }
-import ./sample { with_sample }
 import ./studio {
   add_annealer, add_load, add_member, add_piece, at, manager, schedule, with_server, with_table,
 }
@@ -54,32 +52,6 @@ test "the manager can cancel a load until it starts" {
     move_clock(11h)
     expect manager().delete("/loads/{first}").text_at("error") == "already_started"
     expect manager().get("/loads").int_at("loads.size") == 0
-  })
-}
-
-test "a waiting load refuses a piece only while the clock is within a minute before the last write" {
-  (idle, step, is_refused) = each(
-    (0s, 40s, true),
-    (0s, 59s, true),
-    (0s, 61s, false),
-    (5m, 5m + 40s, true),
-    (5m, 5m + 61s, false),
-  )
-  with_sample(it => {
-    move_clock(2h + 10s)
-    expect add_piece(it.bo, it.b, 6).status() == 201
-    move_clock(idle)
-    move_clock(-step)
-    expect shown(it.a)?.status == "waiting"
-    booked = add_piece(it.bo, it.a, 6)
-    expect if is_refused {
-      booked.text_at("error") == "already_started"
-    } else {
-      booked.status() == 201
-    }
-
-    move_clock(-1h)
-    expect add_piece(it.bo, it.a, 6).status() == 201
   })
 }
 

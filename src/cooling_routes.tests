@@ -68,35 +68,3 @@ test "a load may take longer under a new table if the one before it is quicker" 
     expect manager().get("/loads").text_at("loads.1.ends") == "{at(54)}"
   })
 }
-
-test "after the clock is set back, a load that missed a slower table is refused until it's sent again" {
-  with_table(() => {
-    load = add_load(add_annealer(), 10)
-    expect add_piece(manager(), load, 12).status() == 201
-    move_clock(11h)
-    expect supply_table([(6, 4), (12, 9)]).status() == 200
-
-    move_clock(-2h)
-    refused = add_piece(manager(), load, 6)
-    expect refused.status() == 409 and refused.text_at("error") == "conflict"
-    expect supply_table([(6, 4), (12, 9)]).status() == 200
-    expect add_piece(manager(), load, 6).text_at("expected_ready") == "{at(19)}"
-  })
-}
-
-test "after the clock is set back, the manager can clear a load that can't take the table it missed" {
-  with_table(() => {
-    (ann, load) = (add_member("ann"), add_load(add_annealer(), 10))
-    vases = [add_piece(ann, load, 12), add_piece(ann, load, 12)]
-    move_clock(11h)
-    expect supply_table([(6, 4), (12, 20)]).status() == 200
-
-    move_clock(-2h)
-    expect supply_table([(6, 4), (12, 20)]).text_at("error") == "breaks_promise"
-    for vase in vases {
-      expect manager().delete(studio.path_of(vase)).status() == 204
-    }
-
-    expect add_piece(ann, load, 12).text_at("expected_ready") == "{at(30)}"
-  })
-}

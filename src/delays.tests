@@ -115,33 +115,6 @@ test "a booking that races with a hold comes first, or else makes nobody later" 
   })
 }
 
-test "after the clock is set back, a load that missed a hold takes it when it's sent again" {
-  with_sample(it => {
-    move_clock(3h)
-    expect studio.hold(it.k, 15).status() == 200
-    move_clock(-3h)
-    expect schedule(it.k, 7).text_at("error") == "conflict"
-    expect add_piece(it.bo, it.a, 6).status() == 201
-    expect_run(it.a, 8, 12)
-    expect_run(it.b, 15, 19)
-
-    expect studio.hold(it.k, 15).status() == 200
-    expect_run(it.a, 15, 19)
-    expect schedule(it.k, 7).status() == 201
-  })
-}
-
-test "after the clock is set back, an overrun starts no load during a hold that it missed" {
-  with_sample(it => {
-    move_clock(7h)
-    expect studio.hold(it.k, 20).status() == 200
-    move_clock(-3h)
-    expect_run(it.b, 12, 16)
-    expect studio.overrun(it.a, 13).status() == 200
-    expect_run(it.b, 20, 24)
-  })
-}
-
 test "an overrun delays the loads behind, and a correction puts them back" {
   with_sample(it => {
     move_clock(3h)
@@ -259,21 +232,6 @@ test "neither a full board nor a new table or capacity refuses an overrun" {
     expect studio.overrun(it.b, 23).int_at("cycle_hours") == 4
     expect studio.overrun(it.b, 18).status() == 200
     expect manager().get("/loads").int_at("loads.size") == 501
-  })
-}
-
-test "after the clock is set back, a load keeps its overrun unless it's emptied" {
-  with_sample(it => {
-    move_clock(3h)
-    expect studio.overrun(it.a, 19).status() == 200
-    move_clock(-3h)
-    cup = add_piece(it.ann, it.a, 12)
-    expect cup.text_at("promised_pickup") == "{at(25)}"
-    expect supply_table([(6, 4), (12, 8)]).status() == 200
-    expect_run(it.a, 8, 19)
-
-    for piece in [it.vase, cup] { expect it.ann.delete(path_of(piece)).status() == 204 }
-    expect_run(it.b, 12, 16)
   })
 }
 

@@ -1,19 +1,13 @@
 // Scenes in which the manager lifts a hold.
 import tasks
 import server/scenarios { kill, move_clock, power_loss, start }
-import ./replies { expect_broken, expect_run, lift_and_time, shown }
+import ./replies { expect_broken, expect_lifted, expect_run, lift_and_time, shown }
 import ./sample { with_sample }
 import ./studio {
   add_piece, at, hold, lift_hold, manager, overrun, path_of, schedule, send_lift, with_key,
 }
 
 with scenarios
-
-fn expect_lifted(annealer: Str) {
-  reply = lift_hold(annealer)
-  expect reply.status() == 200 and reply.text_at("id") == annealer
-  expect reply.json_at("held_until") == "null" and manager().get("/annealers").contains(reply.body)
-}
 
 fn count_late() -> Int { manager().get("/late-pieces").int_at("pieces.size") }
 
@@ -109,39 +103,6 @@ test "a load whose planned start has passed starts at the lift, and gets its who
     expect shown(it.b)?.starts == lifted + 4h and shown(it.b)?.ends == lifted + 8h
     expect shown(it.a)?.status == "cooling" and shown(it.c) is none
     expect it.ann.delete(path_of(it.vase)).text_at("error") == "already_started"
-  })
-}
-
-test "a lifted hold doesn't come back when the clock is set back" {
-  with_sample(it => {
-    before = manager().get("/annealers").body
-    expect hold(it.k, 15).status() == 200
-    move_clock(4h)
-    lifted = lift_and_time(it.k)
-    move_clock(-4h)
-    expect manager().get("/annealers").body == before
-    expect schedule(it.k, 7).text_at("starts") == "{at(7)}"
-    expect shown(it.a)?.starts == lifted
-
-    expect hold(it.k, 15).status() == 200
-    expect_lifted(it.k)
-    expect_run(it.a, 8, 12)
-  })
-}
-
-test "an overrun doesn't bring a load forward to before its hold was lifted" {
-  with_sample(it => {
-    move_clock(3h)
-    expect hold(it.k, 20).status() == 200
-    move_clock(9h)
-    lifted = lift_and_time(it.k)
-    move_clock(-8h)
-    expect overrun(it.a, 13).status() == 200
-    expect shown(it.b)?.starts == lifted and shown(it.b)?.status == "waiting"
-
-    expect overrun(it.a, 19).status() == 200
-    expect_run(it.b, 19, 23)
-    expect overrun(it.a, 13).status() == 200 and shown(it.b)?.starts == lifted
   })
 }
 

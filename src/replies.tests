@@ -52,3 +52,9 @@ pub fn lift_and_time(annealer: Str) -> Moment {
   here = read_board().loads.filter(entry => entry.annealer == annealer)
   here.first_where(entry => sent <= entry.starts <= answered)?.starts else sent
 }
+
+pub fn expect_lifted(annealer: Str) {
+  reply = lift_hold(annealer)
+  expect reply.status() == 200 and reply.text_at("id") == annealer
+  expect reply.json_at("held_until") == "null" and manager().get("/annealers").contains(reply.body)
+}

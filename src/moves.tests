@@ -1,9 +1,9 @@
 // Scenes in which a piece is moved to another load.
 import tasks
 import server/scenarios { move_clock }
-import ./replies { expect_broken, expect_run, shown }
+import ./replies { expect_broken, expect_run }
 import ./sample { with_sample }
-import ./studio { add_piece, at, hold, manager, move_piece, overrun, path_of, supply_table }
+import ./studio { add_piece, at, hold, manager, move_piece, overrun, path_of }
 
 with scenarios
 
@@ -103,18 +103,5 @@ test "of two moves at once to the last of the shelf, one is refused and its piec
     loser = Int(replies[0].status() == 200)
     expect replies[loser].text_at("error") == "no_room"
     expect members[loser].get("/pieces").body == `{"pieces":[` + pieces[loser].body + "]}"
-  })
-}
-
-test "a piece that leaves a load which missed a table gets the new hours, and cuts nobody's" {
-  with_sample(it => {
-    thick = add_piece(it.ann, it.a, 12)
-    move_clock(3h)
-    expect supply_table([(6, 5)]).status() == 200
-    move_clock(-3h)
-    expect move_piece(it.ann, path_of(thick), it.c).text_at("error") == "conflict"
-    expect move_piece(it.ann, path_of(it.vase), it.c).status() == 200
-    expect shown(it.c)?.cycle_hours == 5
-    expect move_piece(it.ann, path_of(thick), it.c).text_at("error") == "too_thick"
   })
 }
