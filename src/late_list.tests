@@ -1,4 +1,4 @@
-// Scenes in which the board changes between the pages of the late list.
+// Scenes in which the manager reads the late list, and the board may change between its pages.
 import json { Json }
 import server/scenarios { Reply, kill, move_clock, start }
 import ./sample { with_sample }
@@ -14,6 +14,45 @@ fn ids_in(page: Reply) -> List<Text> {
 }
 
 fn ids_of(pieces: [Reply]) -> List<Text> { pieces.map(piece => piece.text_at("id")) }
+
+test "the late list is the manager's, goes by ready time, and leaves out what's in time or done" {
+  with_sample(it => {
+    expect it.ann.get("/late-pieces").status() == 403
+    cup = add_piece(manager(), it.c, 6)
+    expect cup.status() == 201 and cup.text_at("promised_pickup") == "{at(23)}"
+    expect hold(it.k, 18).status() == 200 and hold(it.j, 20).status() == 200
+    expect add_piece(it.bo, it.a, 6).status() == 201
+
+    // The cup's load was planned last, and is ready second.
+    late = manager().get("/late-pieces")
+    expect ids_in(late) == ids_of([it.vase, cup, it.bowl]) and not late.contains(`"next"`)
+    for i, (name, hour) in [("Ann", 22), ("manager", 24), ("Bo", 26)] {
+      expect late.text_at("pieces.{i}.owner_name") == name
+      expect late.text_at("pieces.{i}.expected_ready") == "{at(hour)}"
+    }
+
+    move_clock(16h)
+    rest = manager().get("/late-pieces")
+    expect rest.int_at("pieces.size") == 2 and rest.text_at("pieces.0.status") == "cooling"
+  })
+}
+
+test "the late list comes in pages, even among loads that end together" {
+  with_sample(it => {
+    for _ in 0..51 {
+      kiln = add_annealer()
+      load = add_load(kiln, 10)
+      for member in [it.ann, it.bo] { expect add_piece(member, load, 6).status() == 201 }
+      expect hold(kiln, 50).status() == 200
+    }
+
+    first = manager().get("/late-pieces")
+    move_clock(1h)
+    last = manager().get("/late-pieces?from={first.text_at("next")}")
+    expect first.int_at("pieces.size") == 100 and last.int_at("pieces.size") == 2
+    expect not first.contains(last.text_at("pieces.0.load")) and not last.contains(`"next"`)
+  })
+}
 
 test "the next page has the rest, after a rescue or a shorter or longer hold" {
   with_sample(it => {
@@ -37,20 +76,6 @@ test "the next page has the rest, after a rescue or a shorter or longer hold" {
       expect ids_in(last) == ids_of(pieces[50..]) and not last.contains(`"next"`)
       kill()
       start([])
-    }
-  })
-}
-
-test "a page goes by ready time, whatever the planned starts" {
-  with_sample(it => {
-    cup = add_piece(manager(), it.c, 6)
-    expect cup.text_at("promised_pickup") == "{at(23)}"
-    expect hold(it.k, 18).status() == 200 and hold(it.j, 20).status() == 200
-
-    late = manager().get("/late-pieces")
-    expect ids_in(late) == ids_of([it.vase, cup, it.bowl]) and not late.contains(`"next"`)
-    for i, hour in [22, 24, 26] {
-      expect late.text_at("pieces.{i}.expected_ready") == "{at(hour)}"
     }
   })
 }
