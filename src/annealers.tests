@@ -38,6 +38,13 @@ test "new slack applies to later bookings, and leaves earlier promises alone" {
   })
 }
 
+test "an annealer has at most 720 hours of slack" {
+  with_sample(it => {
+    expect edit_annealer(it.k, "K", 1_000, slack_hours: 720).status() == 200
+    expect edit_annealer(it.k, "K", 1_000, slack_hours: 721).status() == 400
+  })
+}
+
 test "renaming an annealer keeps its slack" {
   with_sample(it => {
     expect edit_annealer(it.k, "K", 1_000, slack_hours: 48).status() == 200

@@ -168,6 +168,22 @@ test "an overrun doesn't bring a load forward to before its hold was lifted" {
   })
 }
 
+test "a new hold replaces all that went before, even a lift" {
+  with_sample(it => {
+    move_clock(3h)
+    expect hold(it.k, 20).status() == 200
+    move_clock(9h)
+    lifted = lift_and_time(it.k)
+    expect shown(it.b)?.status == "cooling"
+    move_clock(-8h)
+    expect shown(it.b)?.starts == lifted and shown(it.b)?.status == "waiting"
+
+    expect hold(it.k, 13).status() == 200
+    expect_run(it.b, 13, 17)
+    expect_run(it.a, 8, 12)
+  })
+}
+
 // In the rest of this file, three loads miss a generated table, and a model says what's then
 // refused and what isn't. It calls none of the server's code.
 

@@ -51,7 +51,7 @@ test "a hold needs the manager, an annealer and a time in the next ten years" {
   with_sample(it => {
     for hour in [5, 6, 7 + 3_650 * 24] { expect hold(it.k, hour).status() == 400 }
     expect send_hold(it.ann, it.k, at(15)).status() == 403
-    expect hold("nowhere", 15).status() == 404
+    expect hold("nowhere", 15).status() == 404 and hold("nowhere", 5).status() == 400
     expect it.ann.get("/annealers").json_at("annealers.0.held_until") == "null"
     expect hold(it.k, 6 + 3_650 * 24).status() == 200
   })

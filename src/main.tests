@@ -3,7 +3,7 @@
 import tasks
 import server/access_test { Customer }
 import server/request_search
-import server/scenarios { Reply, move_clock, power_loss, start }
+import server/scenarios { Reply, anonymous, move_clock, power_loss, start }
 import ./replies { expect_run }
 import ./sample { Sample, with_sample }
 import ./studio {
@@ -12,6 +12,10 @@ import ./studio {
 }
 
 with scenarios
+
+test "the health check needs no token" {
+  with_sample(_ => { expect anonymous().get("/healthz").status() == 200 })
+}
 
 test "whatever fails, a booking that was acknowledged is kept, and a retry doesn't book it twice" {
   with_table(() => {

@@ -1,8 +1,10 @@
 import tasks
 import server/scenarios { as_user, count_writes_containing }
+import ./replies { expect_broken }
+import ./sample { with_sample }
 import ./studio {
-  add_annealer, add_load, add_member, add_piece, enroll, holder_of, manager, with_server,
-  with_table,
+  add_annealer, add_load, add_member, add_piece, at, enroll, hold, holder_of, manager, with_key,
+  with_server, with_table,
 }
 
 with scenarios
@@ -39,6 +41,46 @@ test "a token stops working when it's replaced or revoked" {
     expect holder_of("ann", second).get("/annealers").status() == 401
     expect manager().get("/members").json_at("members.0.has_token") == "false"
     expect manager().delete("/members/nobody/token").status() == 404
+  })
+}
+
+test "a member whose token is revoked keeps their piece and its promise" {
+  with_sample(it => {
+    path = "/members/{it.vase.text_at("owner")}/token"
+    expect manager().delete(path).status() == 204 and hold(it.k, 15).status() == 200
+    expect it.ann.get("/pieces").status() == 401
+    late = manager().get("/late-pieces")
+    expect late.text_at("pieces.0.id") == it.vase.text_at("id")
+    expect late.text_at("pieces.0.owner_name") == "Ann"
+    expect_broken(add_piece(it.bo, it.a, 12), it.a, 18, 23)
+
+    mine = holder_of("Ann", manager().post(path, "")).get("/pieces")
+    expect mine.text_at("pieces.0.id") == it.vase.text_at("id")
+    expect mine.text_at("pieces.0.promised_pickup") == "{at(18)}"
+    expect mine.text_at("pieces.0.expected_ready") == "{at(19)}"
+  })
+}
+
+test "a retry adds no second member, and doesn't show the token again" {
+  with_sample(_ => {
+    retrier = with_key(manager(), "cy")
+    first = retrier.post("/members", `{"name":"Cy"}`)
+    retry = retrier.post("/members", `{"name":"Cy"}`)
+    expect first.status() == 201
+    expect retry.status() == 409 and retry.text_at("error") == "already_done"
+    expect not retry.contains(first.text_at("token")) and not retry.body.contains(`"token"`)
+    expect manager().get("/members").int_at("members.size") == 3
+    expect holder_of("Cy", first).get("/loads").status() == 200
+  })
+}
+
+test "members come in pages of 200" {
+  with_sample(_ => {
+    for i in 0..199 { expect enroll("member {i}").status() == 201 }
+    first = manager().get("/members")
+    last = manager().get("/members?from={first.text_at("next")}")
+    expect first.int_at("members.size") == 200 and last.int_at("members.size") == 1
+    expect not first.contains(last.text_at("members.0.id")) and not last.contains(`"next"`)
   })
 }
 

@@ -81,6 +81,28 @@ test "a move needs a piece, and two different loads that are waiting" {
   })
 }
 
+test "a move to an unknown load, or to its own, gets 400 even if the piece is someone else's" {
+  with_sample(it => {
+    for to in ["nowhere", it.a[..]] {
+      expect move_piece(it.bo, path_of(it.vase), to).status() == 400
+    }
+  })
+}
+
+test "a moved piece comes last in its new load, and keeps its promise" {
+  with_sample(it => {
+    expect move_piece(it.ann, path_of(it.vase), it.b).status() == 200
+    listed = manager().get("/loads/{it.b}/pieces")
+    expect listed.int_at("pieces.size") == 2
+    for i, piece in [it.bowl, it.vase] {
+      expect listed.text_at("pieces.{i}.id") == piece.text_at("id")
+      expect listed.text_at("pieces.{i}.expected_ready") == "{at(16)}"
+    }
+
+    expect listed.text_at("pieces.1.promised_pickup") == "{at(18)}"
+  })
+}
+
 test "a piece can't move to a load that has 200" {
   with_sample(it => {
     for _ in 0..200 {

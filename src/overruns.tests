@@ -3,7 +3,7 @@ import server/scenarios { kill, move_clock, start }
 import ./replies { expect_run, shown }
 import ./sample { with_sample }
 import ./studio {
-  add_load, add_piece, at, edit_annealer, hold, manager, overrun, path_of, send_overrun,
+  add_load, add_piece, at, edit_annealer, hold, manager, move_piece, overrun, path_of, send_overrun,
   supply_table,
 }
 
@@ -36,6 +36,12 @@ test "an overrun needs the manager, a load and a time in the next ten years" {
     for hour in [9, 10 + 3_650 * 24] { expect overrun(it.a, hour).status() == 400 }
     expect send_overrun(it.ann, it.a, at(15)).status() == 403
     expect overrun("nowhere", 15).status() == 404
+  })
+}
+
+test "a time in the past gets 400, even for a load that's unknown or waiting" {
+  with_sample(it => {
+    for load in ["nowhere", it.a[..]] { expect overrun(load, 5).status() == 400 }
   })
 }
 
@@ -75,6 +81,24 @@ test "an empty load that lapsed doesn't stop an overrun, and stays off the board
     expect send_overrun(manager(), it.a, at(12) + 30m).status() == 200
     expect_run(d, 13, 17)
     expect shown(it.b) is none
+  })
+}
+
+test "a lapsed load is known until an overrun removes it, and then it's unknown" {
+  with_sample(it => {
+    expect it.bo.delete(path_of(it.bowl)).status() == 204
+    cup = add_piece(it.bo, it.c, 6)
+    move_clock(6h + 5m)
+    expect manager().get("/loads/{it.b}/pieces").status() == 200
+    for refused in [manager().delete("/loads/{it.b}"), move_piece(it.bo, path_of(cup), it.b)] {
+      expect refused.status() == 409 and refused.text_at("error") == "already_started"
+    }
+
+    expect overrun(it.a, 14).status() == 200
+    expect manager().get("/loads/{it.b}/pieces").status() == 404
+    expect manager().delete("/loads/{it.b}").status() == 404
+    expect overrun(it.b, 15).status() == 404
+    expect move_piece(it.bo, path_of(cup), it.b).status() == 400
   })
 }
 

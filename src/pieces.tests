@@ -1,7 +1,9 @@
 import tasks
 import server/scenarios { move_clock }
+import ./sample { with_sample }
 import ./studio {
-  add_annealer, add_load, add_member, add_piece, at, manager, path_of, with_server, with_table,
+  add_annealer, add_labeled, add_load, add_member, add_piece, at, manager, path_of, with_server,
+  with_table,
 }
 
 with scenarios
@@ -76,6 +78,15 @@ test "a piece needs a load, a row of the table and room" {
     expect add_piece(ann, load, 6, area_cm2: 1_001).text_at("error") == "no_room"
     for _ in 0..200 { expect add_piece(ann, load, 6, area_cm2: 1).status() == 201 }
     expect add_piece(ann, load, 6, area_cm2: 1).text_at("error") == "too_many"
+  })
+}
+
+test "a label has 1 to 100 bytes" {
+  with_sample(it => {
+    longest = "é".repeat(50)
+    expect add_labeled(it.ann, it.c, longest).status() == 201
+    expect add_labeled(it.ann, it.c, longest + "a").status() == 400
+    expect add_labeled(it.ann, it.c, "").status() == 400
   })
 }
 

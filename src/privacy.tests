@@ -3,15 +3,11 @@
 import server/scenarios { Reply, TestClient, anonymous }
 import server/two_worlds
 import ./studio {
-  add_annealer, add_load, add_member, add_piece, at, manager, move_piece, path_of, send_overrun,
-  with_table,
+  add_annealer, add_labeled, add_load, add_member, add_piece, at, manager, move_piece, path_of,
+  send_overrun, with_table,
 }
 
 with scenarios
-
-fn book_labeled(member: TestClient, load: Str, label: Str) -> Reply {
-  member.post("/loads/{load}/pieces", `{"thickness_mm":6,"area_cm2":100,"label":"` + label + `"}`)
-}
 
 // Bo runs into the piece's promise from both loads, and into every other refusal that it can cause.
 fn probe(bo: TestClient, loads: [Text], hidden: Reply) {
@@ -35,11 +31,11 @@ test "no reply tells a member whose piece is in a load, or what its label is" {
     hidden = worlds.secretly_either(
       owner: manager(),
       outsiders: [bo, anonymous()],
-      () => book_labeled(ann, loads[1], "vase"),
+      () => add_labeled(ann, loads[1], "vase"),
       () => if is_owner_secret {
-        book_labeled(cy, loads[1], "vase")
+        add_labeled(cy, loads[1], "vase")
       } else {
-        book_labeled(ann, loads[1], "a goblet for Bo")
+        add_labeled(ann, loads[1], "a goblet for Bo")
       },
     )
 
@@ -55,8 +51,8 @@ test "no reply tells a member whose late piece was moved" {
     hidden = worlds.secretly_either(
       owner: manager(),
       outsiders: [bo, anonymous()],
-      () => book_labeled(ann, loads[0], "vase"),
-      () => book_labeled(cy, loads[0], "vase"),
+      () => add_labeled(ann, loads[0], "vase"),
+      () => add_labeled(cy, loads[0], "vase"),
     )
 
     expect studio.hold(kiln, 30).status() == 200

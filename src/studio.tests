@@ -71,7 +71,17 @@ pub fn with_table(scene: fn()) {
 }
 
 pub fn add_piece(member: TestClient, load: Str, thickness_mm: Int, area_cm2: Int = 100) -> Reply {
-  body = json.object().put("label", "{member.name}'s vase").put("thickness_mm", thickness_mm)
+  add_labeled(member, load, "{member.name}'s vase", thickness_mm, area_cm2)
+}
+
+pub fn add_labeled(
+  member: TestClient,
+  load: Str,
+  label: Str,
+  thickness_mm: Int = 6,
+  area_cm2: Int = 100,
+) -> Reply {
+  body = json.object().put("label", label).put("thickness_mm", thickness_mm)
   member.post("/loads/{load}/pieces", body.put("area_cm2", area_cm2).finish())
 }
 
