@@ -68,7 +68,7 @@ pub fn check_upcoming(field: Literal, time: Moment, now: Moment) {
 
 data NewLoad is Json { annealer: Text, planned_start: Moment }
 
-// A new load is empty and takes no time, so it moves no other load.
+// A new load is empty and takes no time, so it retimes no other load.
 fn create(manager: Manager, request: Request, new: NewLoad) -> Response {
   database.write(request, manager, (state, tx) => {
     annealer = error.check_field("annealer", state.annealers.get(new.annealer), "isn't known")
@@ -102,7 +102,7 @@ fn create(manager: Manager, request: Request, new: NewLoad) -> Response {
   })
 }
 
-// Only an empty load can be canceled, so this drops no promise and moves no other load.
+// Only an empty load can be canceled, so this drops no promise and retimes no other load.
 fn cancel(manager: Manager, request: Request, id: Str) -> Response {
   database.write(request, manager, (state, tx) => {
     if not state.waiting_load(id, tx.now).batch.pieces.is_empty() {

@@ -126,10 +126,10 @@ spec fn State.is_same_or_waiting(self, before: State, id: Text, now: Moment) -> 
 }
 
 // Whether these are the same loads, and run back to back.
-spec fn is_retimed(was: [Load], now: [Load]) -> Bool {
-  now.size == was.size > 0
-    and queue.is_back_to_back(now)
-    and every i in 0..was.size { now[i].batch.has_slot_of(was[i].batch) }
+spec fn is_retimed(was: [Load], retimed: [Load]) -> Bool {
+  retimed.size == was.size > 0
+    and queue.is_back_to_back(retimed)
+    and every i in 0..was.size { retimed[i].batch.has_slot_of(was[i].batch) }
 }
 
 // Whether no load in the annealer after the first of these is left out.
@@ -151,20 +151,28 @@ proof fn in_turn_pairwise(loads: [Load]) {
   claim every j in 0..loads.size, i in 0..j { loads[i].ends <= loads[j].starts }
 }
 
-proof fn retiming_keeps_turns(before: State, after: State, ids: [Text], was: [Load], now: [Load]) {
+proof fn retiming_keeps_turns(
+  before: State,
+  after: State,
+  ids: [Text],
+  was: [Load],
+  retimed: [Load],
+) {
   require before.runs_in_turn() and before.has_whole_queue(ids, was)
-  require is_retimed(was, now) and after.has_saved(before, ids, now) and before.is_free_for(now[0])
+  require is_retimed(was, retimed)
+    and after.has_saved(before, ids, retimed)
+    and before.is_free_for(retimed[0])
   claim after.runs_in_turn()
   claim every i in 0..was.size {
-    was[0].starts <= was[i].starts and now[0].starts <= now[i].starts
+    was[0].starts <= was[i].starts and retimed[0].starts <= retimed[i].starts
   }
 
-  in_turn_pairwise(now)
+  in_turn_pairwise(retimed)
   prove every id: Text {
     if not ids.has(id)
         and after.loads.row(id) is some(load)
         and load.batch.annealer == was[0].batch.annealer {
-      load.batch.planned < was[0].batch.planned and load.ends <= now[0].starts
+      load.batch.planned < was[0].batch.planned and load.ends <= retimed[0].starts
     }
   }
 }
@@ -174,19 +182,19 @@ proof fn retiming_leaves_no_gaps(
   after: State,
   ids: [Text],
   was: [Load],
-  now: [Load],
+  retimed: [Load],
 ) {
   require before.has_no_gaps() and before.has_whole_queue(ids, was)
-  require is_retimed(was, now) and after.has_saved(before, ids, now)
-  require before.starts_promptly(now[0])
+  require is_retimed(was, retimed) and after.has_saved(before, ids, retimed)
+  require before.starts_promptly(retimed[0])
   claim after.has_no_gaps()
 
   // What holds up a load in the queue is the one before it.
   prove every i in 1..ids.size {
-    waits_for_no_load(now[i]) or after.holds_up(ids[i - 1], now[i])
+    waits_for_no_load(retimed[i]) or after.holds_up(ids[i - 1], retimed[i])
   }
 
-  prove every i in 0..ids.size { after.starts_promptly(now[i]) }
+  prove every i in 0..ids.size { after.starts_promptly(retimed[i]) }
   prove every id: Text, other: Text {
     if not ids.has(id) and before.loads.row(id) is some(load) and before.holds_up(other, load) {
       after.holds_up(other, load)

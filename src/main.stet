@@ -21,8 +21,8 @@ fn add_routes(edit router: http.Router<Text>) {
   members.add_routes(edit router)
   router.health("/healthz", () => true)
 
-  // One of these can move every load on the board. At the largest, that takes about half a second,
-  // which is too near the default limit.
+  // One of these can retime every load on the board. At the largest, that takes about half a
+  // second, which is too near the default limit.
   router.with(http.Options { cpu: 5s }, group => {
     cooling_routes.add_routes(edit group)
     delays.add_routes(edit group)

@@ -1,5 +1,5 @@
-// How a change to one load moves those behind it. A queue is some waiting load and all the later
-// ones in its annealer, in order. Only a hold moves the start of the first.
+// How a change to one load retimes those behind it. A queue is some waiting load and all the later
+// ones in its annealer, in order. Only a hold changes the start of the first.
 //
 // A change harms a promise if a piece would be ready after both that and its present ready time.
 import ./access { Person }
@@ -33,7 +33,7 @@ pub spec fn is_timetable(queue: [Load], handovers: [Moment]) -> Bool {
 
 // The first load keeps its place and its start, and those behind it keep their pieces and their
 // promises.
-spec fn only_moves_the_rest(before: [Load], after: [Load]) -> Bool {
+spec fn only_retimes_the_rest(before: [Load], after: [Load]) -> Bool {
   after.size == before.size
     and after[0].batch.has_place_of(before[0].batch)
     and after[0].starts == before[0].starts
@@ -62,7 +62,9 @@ spec fn stay_in_time(queue: [Load], first_hours: Int, low: Int, high: Int) -> Bo
 fn with_first(queue: [Load], first: Batch) -> List<Load> {
   require not queue.is_empty() and first.planned == queue[0].batch.planned
   proved require first.has_place_of(queue[0].batch)
-  claim only_moves_the_rest(queue, result) and result[0].batch == first and is_back_to_back(result)
+  claim only_retimes_the_rest(queue, result)
+    and result[0].batch == first
+    and is_back_to_back(result)
   claim every i in 0..queue.size { result[i].ends == end_after_delay(queue, first.hours(), i) }
 
   var loads: List<Load> = [Load(first, queue[0].starts)]
@@ -109,7 +111,7 @@ fn with_fuller(queue: [Load], fuller: Batch) -> List<Load> {
     and fuller.pieces == queue[0].batch.pieces + [added]
     and end_after_delay(queue, fuller.hours(), 0) <= added.promised
   claim if succeeds {
-    only_moves_the_rest(queue, result)
+    only_retimes_the_rest(queue, result)
       and result[0].batch == fuller
       and is_back_to_back(result)
       and harms_nobody(queue, result)
@@ -153,7 +155,7 @@ pub fn book(queue: [Load], booking: Booking, cooling: CoolingTable, slack: Durat
 
   // **One load at a time,** and nobody else's piece or promise is touched.
   claim if succeeds {
-    is_back_to_back(result) and only_moves_the_rest(queue, result) and harms_nobody(queue, result)
+    is_back_to_back(result) and only_retimes_the_rest(queue, result) and harms_nobody(queue, result)
   }
 
   // The piece is the one that was asked for. It gets the table's hours, and is promised for the end
@@ -216,7 +218,7 @@ pub fn withdraw(queue: [Load], id: Str, person: Person) -> List<Load> {
   require not queue.is_empty()
   claim if succeeds {
     is_back_to_back(result)
-      and only_moves_the_rest(queue, result)
+      and only_retimes_the_rest(queue, result)
       and result[0].batch.pieces == queue[0].batch.pieces.filter(piece => piece.id != id)
   }
 
@@ -260,7 +262,7 @@ pub fn receive(
   require not queue.is_empty() and ready.size == queue.size
   claim if succeeds {
     is_back_to_back(result)
-      and only_moves_the_rest(queue, result)
+      and only_retimes_the_rest(queue, result)
       and cooling.hours_for(piece.thickness_mm) is some(needed)
       and result[0].batch.pieces == queue[0].batch.pieces + [Piece { ..piece, hours: needed }]
   }

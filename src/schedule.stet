@@ -146,7 +146,7 @@ spec fn State.differs_only_in_loads(self, before: State) -> Bool {
 }
 
 // Whether every load but that one is still there with the same pieces, and none has been added.
-spec fn State.only_moves_others(self, before: State, id: Text) -> Bool {
+spec fn State.only_retimes_others(self, before: State, id: Text) -> Bool {
   every other: Text {
     other == id or @loads.row(other)?.batch == before.loads.row(other)?.batch
   }
@@ -168,27 +168,27 @@ spec fn State.ends_no_later(self, before: State) -> Bool {
 }
 
 // Saves those of a queue's loads that have changed.
-fn State.save_queue(edit self, ids: [Text], was: [Load], now: [Load]) {
-  proved require @has_queue(ids, was) and is_retimed(was, now)
-  proved require if @runs_in_turn() { @has_whole_queue(ids, was) and @is_free_for(now[0]) }
+fn State.save_queue(edit self, ids: [Text], was: [Load], retimed: [Load]) {
+  proved require @has_queue(ids, was) and is_retimed(was, retimed)
+  proved require if @runs_in_turn() { @has_whole_queue(ids, was) and @is_free_for(retimed[0]) }
 
-  claim @differs_only_in_loads(old self) and @has_saved(old self, ids, now)
-  spec was_prompt = (old self).has_no_gaps() and (old self).starts_promptly(now[0])
+  claim @differs_only_in_loads(old self) and @has_saved(old self, ids, retimed)
+  spec was_prompt = (old self).has_no_gaps() and (old self).starts_promptly(retimed[0])
   claim if (old self).runs_in_turn() and was_prompt { @has_no_gaps() }
   claim if (old self).runs_in_turn() {
     @runs_in_turn() and every time: Moment {
-      if time < was[0].starts and time < now[0].starts { @only_changes_waiting(old self, time) }
+      if time < was[0].starts and time < retimed[0].starts { @only_changes_waiting(old self, time) }
     }
   }
 
   for i, id in ids {
-    if now[i] != was[i] { @loads.put(id, now[i]) }
+    if retimed[i] != was[i] { @loads.put(id, retimed[i]) }
   }
 
-  prove @has_saved(old self, ids, now)
-  proof if (old self).runs_in_turn() { retiming_keeps_turns(old self, self, ids, was, now) }
+  prove @has_saved(old self, ids, retimed)
+  proof if (old self).runs_in_turn() { retiming_keeps_turns(old self, self, ids, was, retimed) }
   proof if (old self).runs_in_turn() and was_prompt {
-    retiming_leaves_no_gaps(old self, self, ids, was, now)
+    retiming_leaves_no_gaps(old self, self, ids, was, retimed)
   }
 }
 
@@ -198,7 +198,7 @@ pub fn State.book(edit self, id: Str, booking: Booking, now: Moment) -> Load {
   claim if fails { identical(self, old self) }
   claim if (old self).runs_in_turn() { @runs_in_turn() and @only_changes_waiting(old self, now) }
   claim if (old self).runs_in_turn() and (old self).has_no_gaps() { @has_no_gaps() }
-  claim @differs_only_in_loads(old self) and @only_moves_others(old self, id)
+  claim @differs_only_in_loads(old self) and @only_retimes_others(old self, id)
   claim @harms_nobody(old self)
   claim if succeeds {
     @loads.row(id) == result
@@ -239,7 +239,7 @@ pub fn State.withdraw(edit self, id: Str, piece: Str, person: Person, now: Momen
   claim if (old self).runs_in_turn() and (old self).has_no_gaps() { @has_no_gaps() }
   claim if succeeds {
     @differs_only_in_loads(State { ..old self, last_withdrawn: piece })
-      and @only_moves_others(old self, id)
+      and @only_retimes_others(old self, id)
       and (old @loads).row(id) is some(was)
       and @loads.row(id) is some(lighter)
       and lighter.batch.has_place_of(was.batch)
@@ -276,7 +276,9 @@ proof fn spares_others(pieces: [Piece], id: Str, member: Str) {
 // Whether the load is as it was, or else has the table's hours and no other change to its pieces.
 spec fn is_same_or_follows(cooling: CoolingTable, before: Load?, after: Load?) -> Bool {
   before == after
-    or (before is some(was) and after is some(now) and now.batch.follows(cooling, was.batch))
+    or (before is some(was)
+      and after is some(updated)
+      and updated.batch.follows(cooling, was.batch))
 }
 
 spec fn State.only_changes_hours(self, before: State, cooling: CoolingTable) -> Bool {

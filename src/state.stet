@@ -102,14 +102,14 @@ pub State is saved_state.Stored {
     State { annealers, members, cooling, loads, last_withdrawn, last_move: _, reports } = after
     move = after.move_since(before)
     is_report = reports != before.reports
-    is_lift = not annealers.all_changes(before.annealers, (_, was, now) => {
-      was?.held_until is none or now?.held_until is not none
+    is_lift = not annealers.all_changes(before.annealers, (_, was, updated) => {
+      was?.held_until is none or updated?.held_until is not none
     })
 
     same_setup = annealers.all_changes(before.annealers, (_, _, _) => false)
       and members.all_changes(before.members, (_, _, _) => false)
       and cooling.rows == before.cooling.rows
-      and loads.all_changes(before.loads, (_, was, now) => is_same_slot(was, now))
+      and loads.all_changes(before.loads, (_, was, updated) => is_same_slot(was, updated))
       and not is_report
     kept_setup =
       tx.keeps_rule("only the manager sets up the studio", tx.role >= manager_role or same_setup)
@@ -123,45 +123,45 @@ pub State is saved_state.Stored {
       starts => tx.now < starts or (is_lift and starts == tx.now),
     )
 
-    only_waiting = starts_ahead and loads.all_changes(before.loads, (_, was, now) => {
+    only_waiting = starts_ahead and loads.all_changes(before.loads, (_, was, updated) => {
       was is not some(load)
         or tx.now < load.starts
-        or (is_report and is_overrun(load, now, tx.now))
-        or (is_report and now is none and load.batch.pieces.is_empty())
+        or (is_report and is_overrun(load, updated, tx.now))
+        or (is_report and updated is none and load.batch.pieces.is_empty())
     })
 
-    tx.guard_rule("a load that has started can only overrun", only_waiting)
+    tx.guard_rule("a started load can only overrun, or be removed if it's empty", only_waiting)
 
-    same_overruns = is_report or loads.all_changes(before.loads, (_, was, now) => {
-      now is not some(load) or load.batch.overrun == was?.batch.overrun
+    same_overruns = is_report or loads.all_changes(before.loads, (_, was, updated) => {
+      updated is not some(load) or load.batch.overrun == was?.batch.overrun
     })
 
     kept_overruns = tx.keeps_rule("only a report changes an overrun", same_overruns)
     proved require kept_overruns
 
-    in_turn = loads.all_changes(before.loads, (_, _, now) => {
-      now is not some(load) or after.is_clear_of_neighbors(load)
+    in_turn = loads.all_changes(before.loads, (_, _, updated) => {
+      updated is not some(load) or after.is_clear_of_neighbors(load)
     })
 
     tx.guard_rule("an annealer runs one load at a time", in_turn)
 
     // A new table applies to every waiting load, including any that the change left alone.
-    full_cycles = loads.all_changes(before.loads, (_, was, now) => {
-      now is not some(load) or has_full_cycle(load, cooling) or is_no_worse_cooled(was, load)
+    full_cycles = loads.all_changes(before.loads, (_, was, updated) => {
+      updated is not some(load) or has_full_cycle(load, cooling) or is_no_worse_cooled(was, load)
     })
       and (cooling.rows == before.cooling.rows
         or after.waiting_loads(tx.now).all(load => has_full_cycle(load, cooling)))
     tx.guard_rule("a load gets the cycle that its thickest piece needs", full_cycles, missed_table)
 
-    right_capacity = loads.all_changes(before.loads, (_, was, now) => {
-      now is not some(load) or after.has_capacity_of(load) or is_no_fuller(was, load)
+    right_capacity = loads.all_changes(before.loads, (_, was, updated) => {
+      updated is not some(load) or after.has_capacity_of(load) or is_no_fuller(was, load)
     })
 
     tx.guard_rule("a load is filled to its annealer's capacity", right_capacity, missed_resize)
 
-    resized_when_idle = annealers.all_changes(before.annealers, (id, was, now) => {
+    resized_when_idle = annealers.all_changes(before.annealers, (id, was, updated) => {
       was is none
-        or was?.capacity_cm2 == now?.capacity_cm2
+        or was?.capacity_cm2 == updated?.capacity_cm2
         or after.waiting_loads(tx.now)
           .all(load => load.batch.annealer != id or after.has_capacity_of(load))
     })
@@ -170,40 +170,42 @@ pub State is saved_state.Stored {
       tx.keeps_rule("a capacity doesn't change under a waiting load", resized_when_idle)
     proved require kept_capacity
 
-    same_promises = loads.all_changes(before.loads, (_, was, now) => keeps_promises(was, now))
+    same_promises =
+      loads.all_changes(before.loads, (_, was, updated) => keeps_promises(was, updated))
     tx.guard_rule("a promise never changes", same_promises)
 
-    only_own_pieces = tx.role >= manager_role or loads.all_changes(before.loads, (_, was, now) => {
-      pieces_of_others(was, tx.user_id) == pieces_of_others(now, tx.user_id)
-    })
+    only_own_pieces = tx.role >= manager_role
+      or loads.all_changes(before.loads, (_, was, updated) => {
+        pieces_of_others(was, tx.user_id) == pieces_of_others(updated, tx.user_id)
+      })
 
     kept_own_pieces =
       tx.keeps_rule("a member adds and withdraws only their own pieces", only_own_pieces)
     proved require kept_own_pieces
 
-    none_lost = loads.all_changes(before.loads, (id, was, now) => {
-      move?.from == id or keeps_pieces(pieces_in(was), pieces_in(now), last_withdrawn)
+    none_lost = loads.all_changes(before.loads, (id, was, updated) => {
+      move?.from == id or keeps_pieces(pieces_in(was), pieces_in(updated), last_withdrawn)
     })
 
     kept_pieces = tx.keeps_rule("a piece stays as it was booked until it's withdrawn", none_lost)
     proved require kept_pieces
 
-    none_later = is_report or loads.all_changes(before.loads, (id, was, now) => {
+    none_later = is_report or loads.all_changes(before.loads, (id, was, updated) => {
       left = if move is some(it) and it.to == id { before.loads.get(it.from) } else { none }
-      now is not some(load) or harms_no_promise(was, load, left?.ends)
+      updated is not some(load) or harms_no_promise(was, load, left?.ends)
     })
 
     tx.guard_rule("only a report makes a piece late, or later", none_later)
 
-    lift_delays_none = not is_lift or loads.all_changes(before.loads, (_, was, now) => {
-      was is some(held) and now is some(lifted) and lifted.ends <= held.ends
+    lift_delays_none = not is_lift or loads.all_changes(before.loads, (_, was, updated) => {
+      was is some(held) and updated is some(lifted) and lifted.ends <= held.ends
     })
 
     tx.guard_rule("a lift makes no piece ready later", lift_delays_none)
 
     // A load never starts before its own `held_until`, which is all that remembers a lift.
-    holds_stay = is_lift or loads.all_changes(before.loads, (_, was, now) => {
-      was is not some(held) or now is not some(load) or after.keeps_hold(held, load)
+    holds_stay = is_lift or loads.all_changes(before.loads, (_, was, updated) => {
+      was is not some(held) or updated is not some(load) or after.keeps_hold(held, load)
     })
 
     tx.guard_rule("a load keeps its hold or its lift until its annealer is held again", holds_stay)
@@ -241,10 +243,10 @@ fn State.has_capacity_of(self, load: Load) -> Bool {
 }
 
 // Whether the load has the hold that it had, or else the one that its annealer has.
-fn State.keeps_hold(self, was: Load, now: Load) -> Bool {
-  now.batch.held_until == was.batch.held_until
-    or (now.batch.held_until is some(until)
-      and @annealers.get(now.batch.annealer)?.held_until == until)
+fn State.keeps_hold(self, was: Load, updated: Load) -> Bool {
+  updated.batch.held_until == was.batch.held_until
+    or (updated.batch.held_until is some(until)
+      and @annealers.get(updated.batch.annealer)?.held_until == until)
 }
 
 fn is_no_fuller(before: Load?, after: Load) -> Bool {
@@ -256,17 +258,17 @@ fn is_no_fuller(before: Load?, after: Load) -> Bool {
 
 fn is_same_slot(before: Load?, after: Load?) -> Bool {
   before is some(was)
-    and after is some(now)
-    and was.batch.annealer == now.batch.annealer
-    and was.batch.planned == now.batch.planned
-    and was.batch.capacity_cm2 == now.batch.capacity_cm2
-    and was.batch.held_until == now.batch.held_until
-    and was.batch.overrun == now.batch.overrun
+    and after is some(updated)
+    and was.batch.annealer == updated.batch.annealer
+    and was.batch.planned == updated.batch.planned
+    and was.batch.capacity_cm2 == updated.batch.capacity_cm2
+    and was.batch.held_until == updated.batch.held_until
+    and was.batch.overrun == updated.batch.overrun
 }
 
 // Whether only the load's end has changed, to a time that's still to come.
-fn is_overrun(was: Load, after: Load?, now: Moment) -> Bool {
-  after is some(load)
+fn is_overrun(was: Load, updated: Load?, now: Moment) -> Bool {
+  updated is some(load)
     and load.starts == was.starts
     and now < load.ends
     and load.batch == was.batch.with_overrun(load.ends)
@@ -286,8 +288,9 @@ fn has_full_cycle(load: Load, cooling: CoolingTable) -> Bool {
   cooling.hours_for(thickest.thickness_mm) is some(hours) and hours <= load.batch.hours()
 }
 
-// A load that missed a table may move or lose pieces if it runs for as long as it did, or else
-// nobody could clear it. `keeps_pieces` ensures that a load which hasn't grown has no new piece.
+// A load that missed a table may be retimed or lose pieces if it runs for as long as it did, or
+// else nobody could clear it. `keeps_pieces` ensures that a load which hasn't grown has no new
+// piece.
 fn is_no_worse_cooled(before: Load?, after: Load) -> Bool {
   before is some(was)
     and after.batch.pieces.size <= was.batch.pieces.size
@@ -295,9 +298,9 @@ fn is_no_worse_cooled(before: Load?, after: Load) -> Bool {
 }
 
 fn keeps_promises(before: Load?, after: Load?) -> Bool {
-  (some(was), some(now)) = (before, after) else return true
+  (some(was), some(updated)) = (before, after) else return true
   promises = Map.of(was.batch.pieces, piece => (piece.id[..], piece.promised))
-  now.batch.pieces.all(piece => promises.get(piece.id) is not some(it) or it == piece.promised)
+  updated.batch.pieces.all(piece => promises.get(piece.id) is not some(it) or it == piece.promised)
 }
 
 // Whether each piece is in time, or else is no later than it was. `keeps_pieces` ensures that new
@@ -327,13 +330,13 @@ fn keeps_pieces(before: [Piece], after: [Piece], withdrawn: Text?) -> Bool {
   all_stay or (withdrawn is some(id) and after == before.filter(piece => piece.id != id))
 }
 
-fn is_same_booking(was: Piece, now: Piece) -> Bool {
+fn is_same_booking(was: Piece, updated: Piece) -> Bool {
   // A new field won't compile until it's listed here.
   Piece { id, owner, label, thickness_mm, area_cm2, hours: _, promised } = was
-  id == now.id
-    and owner == now.owner
-    and label == now.label
-    and thickness_mm == now.thickness_mm
-    and area_cm2 == now.area_cm2
-    and promised == now.promised
+  id == updated.id
+    and owner == updated.owner
+    and label == updated.label
+    and thickness_mm == updated.thickness_mm
+    and area_cm2 == updated.area_cm2
+    and promised == updated.promised
 }

@@ -39,11 +39,11 @@ fn with_load(planned: Int) -> State {
   state
 }
 
-test "only the manager schedules, moves or cancels a load" {
+test "only the manager schedules, reschedules or cancels a load" {
   rule = "only the manager sets up the studio"
-  moved = load_at(11, [piece("vase", 4, 99)])
+  later = load_at(11, [piece("vase", 4, 99)])
   expect broken_rule(with_load(10), "ann", state => state.loads.put("b", load_at(20, []))) == rule
-  expect broken_rule(with_load(10), "ann", state => state.loads.put("a", moved)) == rule
+  expect broken_rule(with_load(10), "ann", state => state.loads.put("a", later)) == rule
   expect broken_rule(with_load(10), "ann", state => state.loads.remove("a")) == rule
 }
 
@@ -52,11 +52,13 @@ fn remove_with_vase(edit state: State) {
   state.loads.remove("a")
 }
 
+const stays_started = "a started load can only overrun, or be removed if it's empty"
+
 test "a load that has started can't be added or removed" {
-  rule = "a load that has started can only overrun"
   expect broken_rule(with_load(1), "manager", remove_with_vase) is none
-  expect broken_rule(with_load(0), "manager", remove_with_vase) == rule
-  expect broken_rule(State {}, "manager", state => state.loads.put("a", load_at(0, []))) == rule
+  expect broken_rule(with_load(0), "manager", remove_with_vase) == stays_started
+  expect broken_rule(State {}, "manager", state => state.loads.put("a", load_at(0, [])))
+    == stays_started
 }
 
 test "only a report removes a load that has started, and only if it's empty" {
@@ -68,11 +70,7 @@ test "only a report removes a load that has started, and only if it's empty" {
     state.reports = reports
   })
 
-  expect if is_allowed {
-    broken is none
-  } else {
-    broken == "a load that has started can only overrun"
-  }
+  expect if is_allowed { broken is none } else { broken == stays_started }
 }
 
 test "an annealer runs one load at a time" {
@@ -218,11 +216,7 @@ test "only a report changes a started load, and then only its end, to a time ahe
     state.reports = reports
   })
 
-  expect if is_allowed {
-    broken is none
-  } else {
-    broken == "a load that has started can only overrun"
-  }
+  expect if is_allowed { broken is none } else { broken == stays_started }
 }
 
 test "only a report changes an overrun" {
@@ -273,8 +267,7 @@ fn vase_from(starts: Moment) -> Load { Load(batch(-5, [piece("vase", 4, 99)]), s
 test "only the manager lifts a hold, which may start a load now, but not in the past" {
   expect lift_leaving("manager", vase_from(hour(0))) is none
   expect lift_leaving("ann", vase_from(hour(0))) == "only the manager sets up the studio"
-  expect lift_leaving("manager", vase_from(hour(0) - 1us))
-    == "a load that has started can only overrun"
+  expect lift_leaving("manager", vase_from(hour(0) - 1us)) == stays_started
 }
 
 test "a lift makes no piece ready later, even within its promise" {

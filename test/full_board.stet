@@ -1,6 +1,6 @@
 // Runs the built server with full loads back to back in one annealer, so that a change to the first
-// moves them all. Then it kills the server, to see that they're on the disk. This has 60 loads, and
-// slow/largest.stet has as many as the board holds.
+// retimes them all. Then it kills the server, to see that they're on the disk. This has 60 loads,
+// and slow/largest.stet has as many as the board holds.
 import exec
 import json { Json }
 import settings
@@ -91,12 +91,12 @@ pub fn run(load_count: Int) {
   timed("filling every load", began)
   began = Clock.monotonic()
   thick = book(member, loads[0], 1_000)
-  timed("a booking that moves every load", began)
+  timed("a booking that delays every load", began)
   check_last_start(member, first + load_count * 1h)
 
   began = Clock.monotonic()
   _ = member.request("/loads/{loads[0]}/pieces/{thick.id}", web.Request { method: "DELETE" })
-  timed("a withdrawal that moves them back", began)
+  timed("a withdrawal that brings them forward", began)
   check_last_start(member, first + (load_count - 1) * 1h)
 
   began = Clock.monotonic()
@@ -118,7 +118,7 @@ pub fn run(load_count: Int) {
   // The overrun still stands.
   began = Clock.monotonic()
   _ = manager.request("/annealers/{annealer}/hold", web.Request { method: "DELETE" })
-  timed("a lift that moves every load back", began)
+  timed("a lift that brings every load forward", began)
   check_last_start(manager, first + 1_000h + (load_count - 2) * 2h)
   if exec.stop(server, :term, 10s) is not :exited(0) { panic("the server didn't stop cleanly") }
 }
