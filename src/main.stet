@@ -10,6 +10,7 @@ import ./annealers
 import ./board
 import ./cooling_routes
 import ./delays
+import ./late_list
 import ./members
 import ./pieces
 import ./privacy
@@ -26,6 +27,7 @@ fn add_routes(edit router: http.Router<Text>) {
   router.with(http.Options { cpu: 5s }, group => {
     cooling_routes.add_routes(edit group)
     delays.add_routes(edit group)
+    late_list.add_routes(edit group)
     pieces.add_routes(edit group)
   })
 }

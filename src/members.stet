@@ -8,6 +8,7 @@ import server/http { Request, Response }
 import server/verbs { Verbs }
 import ./access { Manager }
 import ./load { Name }
+import ./paging { WantedPage, members_per_page }
 import ./state { Member, database }
 
 pub fn add_routes(edit router: http.Router<Text>) {
@@ -19,15 +20,14 @@ pub fn add_routes(edit router: http.Router<Text>) {
 
 data MemberView is Json { id: Text, name: Text, has_token: Bool }
 data MemberPage is Json { members: List<MemberView>, next: Text? }
-data Wanted is http.Query { from: Text = "" }
 
 fn view(id: Str, member: Member) -> MemberView {
   MemberView { id, name: member.name, has_token: member.token_hash is not none }
 }
 
-fn list(_: Manager, request: Request, wanted: Wanted) -> MemberPage {
+fn list(_: Manager, request: Request, wanted: WantedPage) -> MemberPage {
   database.read(request, state => {
-    page = state.members.all().page(wanted.from, 200, (id, member) => view(id, member))
+    page = state.members.all().page(wanted.from, members_per_page, (id, member) => view(id, member))
     MemberPage { members: page.items, next: page.next }
   })
 }

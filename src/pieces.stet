@@ -1,27 +1,25 @@
 // The routes for members' pieces.
 import error
-import format
 import json { Json }
 import server/http { Created, Reply, Request, Response, SignedIn }
-import server/store
 import server/verbs { Verbs }
-import ./access { Manager }
+import ./access
 import ./cooling { Millimeters }
 import ./load { Area, Late, Load, Name, Piece, Status }
+import ./paging { WantedPage, loads_per_page }
 import ./queue { Booking, NoRoom, NoSuchPiece, NotYours, TooThick }
 import ./refusals
-import ./state { Slot, State, database }
+import ./state { database }
 
 pub fn add_routes(edit router: http.Router<Text>) {
   router.read("GET /pieces", list_mine)
-  router.read("GET /late-pieces", list_late)
   router.read("GET /loads/:id/pieces", list_in_load)
   router.write("POST /loads/:id/pieces", book)
   router.write("DELETE /loads/:id/pieces/:piece", withdraw)
   router.write("POST /loads/:id/pieces/:piece/move", move)
 }
 
-data PieceView is Json {
+pub data PieceView is Json {
   id: Text,
   load: Text,
   owner: Text,
@@ -34,7 +32,7 @@ data PieceView is Json {
   late: Bool,
 }
 
-fn view(load_id: Str, load: Load, piece: Piece, now: Moment) -> PieceView {
+pub fn view(load_id: Str, load: Load, piece: Piece, now: Moment) -> PieceView {
   PieceView {
     id: piece.id,
     load: load_id,
@@ -50,60 +48,18 @@ fn view(load_id: Str, load: Load, piece: Piece, now: Moment) -> PieceView {
 }
 
 data PieceList is Json { pieces: List<PieceView>, next: Text? = none }
-data Wanted is http.Query { from: Text = "" }
 
-// A page has the caller's pieces in up to 50 loads, with the latest planned start first.
-fn list_mine(caller: SignedIn<Text>, request: Request, wanted: Wanted) -> PieceList {
+// A page has the caller's pieces in each of its loads, with the latest planned start first.
+fn list_mine(caller: SignedIn<Text>, request: Request, wanted: WantedPage) -> PieceList {
   now = Clock.now()
   database.read(request, state => {
     loads = state.loads.all_by(it => it.owner).under(caller.id).reversed()
-    page = loads.page(wanted.from, 50, (id, load) => {
+    page = loads.page(wanted.from, loads_per_page, (id, load) => {
       mine = load.batch.pieces.filter(piece => piece.owner == caller.id)
       mine.map(piece => view(id, load, piece, now))
     })
 
     PieceList { pieces: page.items.flat_map(pieces => pieces), next: page.next }
-  })
-}
-
-data LatePiece is Json { piece: format.Flat<PieceView>, owner_name: Text }
-data LateList is Json { pieces: List<LatePiece>, next: Text? }
-
-// A page has the late pieces of up to 50 loads, with the one that ends soonest first. Loads fill
-// the pages by planned start and id, since those never change, and so no load can cross a cursor.
-fn list_late(_: Manager, request: Request, wanted: Wanted) -> LateList {
-  now = Clock.now()
-  database.read(request, state => {
-    late = late_loads(state, now)
-    page = late.all().page<Slot>(wanted.from, 50, (_, slot) => slot)
-    soonest_first = page.items.sorted_by(slot => (slot.ends, slot.id[..]))
-    LateList {
-      pieces: soonest_first.flat_map(slot => late_in(state, slot.id, now)),
-      next: page.next,
-    }
-  })
-}
-
-// Returns the late loads that aren't done, by planned start and id. A saved index in that order
-// would have to be walked past all those that are done.
-fn late_loads(state: State, now: Moment) -> store.Table<(Moment, Text), Slot> {
-  var late = store.Table<(Moment, Text), Slot>()
-  for slot in state.slots(now) {
-    if state.loads.read(slot.id, load => load.late_count() > 0) == true {
-      late.insert((slot.planned, slot.id), slot)
-    }
-  }
-
-  late
-}
-
-fn late_in(state: State, id: Str, now: Moment) -> List<LatePiece> {
-  load = state.loads.get(id) else panic("the id came from the store")
-  load.batch.pieces.filter(piece => load.is_late_for(piece)).map(piece => LatePiece {
-    piece: format.Flat(view(id, load, piece, now)),
-
-    // A manager isn't a member, and their id is their name.
-    owner_name: state.members.get(piece.owner)?.name else piece.owner,
   })
 }
 
