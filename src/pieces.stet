@@ -5,9 +5,9 @@ import server/http { Created, Reply, Request, Response, SignedIn }
 import server/verbs { Verbs }
 import ./access
 import ./cooling { Millimeters }
-import ./load { Area, Late, Load, Name, Piece, Status }
+import ./load { Area, Load, Name, Piece, Status }
 import ./paging { WantedPage, loads_per_page }
-import ./queue { Booking, NoRoom, NoSuchPiece, NotYours, TooThick }
+import ./queue { Booking, NoSuchPiece, NotYours }
 import ./refusals
 import ./state { database }
 
@@ -71,12 +71,9 @@ fn list_in_load(caller: SignedIn<Text>, id: Str) -> PieceList {
   PieceList { pieces: visible.map(piece => view(id, load, piece, now)) }
 }
 
-fn no_room(room: NoRoom) -> error.Error {
-  error.conflict("the load has {room.free_cm2} cm2 of shelf left", code: "no_room")
-}
-
-fn too_thick() -> error.Error {
-  error.conflict("the cooling table doesn't cover that thickness", code: "too_thick")
+// Shows the piece that has just joined the load.
+fn view_newest(load_id: Str, load: Load, now: Moment) -> PieceView {
+  view(load_id, load, load.batch.pieces.last() else panic("the piece was just added"), now)
 }
 
 data NewPiece is Json { label: Name, thickness_mm: Millimeters, area_cm2: Area }
@@ -88,16 +85,9 @@ fn book(caller: SignedIn<Text>, request: Request, id: Str, new: NewPiece) -> Res
     state.check_open(id, tx.now)
     NewPiece { label, thickness_mm, area_cm2 } = new
     booking = Booking { id: tx.new_id(), owner: tx.user_id, label, thickness_mm, area_cm2 }
-    booked = state.book(id, booking, tx.now) catch e {
-      match e {
-        Late(late) => return refusals.breaks_promise(state, late)
-        NoRoom(room) => fail no_room(room)
-        TooThick(_) => fail too_thick()
-      }
-    }
-
-    piece = booked.batch.pieces.last() else panic("the piece was just added")
-    Created(view(id, booked, piece, tx.now)).respond()
+    refusals.unless_turned_away(edit state, tried => {
+      Created(view_newest(id, tried.book(id, booking, tx.now), tx.now)).respond()
+    })
   })
 }
 
@@ -128,18 +118,16 @@ fn move(
     _ = error.check_field("load", state.loads.get(to.load), "isn't known")
     error.check(to.load != id, "a piece can't move to the load that it's in")
     _ = state.waiting_load(id, tx.now)
-    joined = state.move_piece(id, piece, to.load, access.writer(tx), tx.now) catch e {
-      match e {
-        NoSuchPiece(_) => fail error.not_found()
-        NotYours(_) => fail error.forbidden("only its owner or the manager can move a piece")
-        Late(late) => return refusals.breaks_promise(state, late)
-        NoRoom(room) => fail no_room(room)
-        TooThick(_) => fail too_thick()
-        error.Error(refusal) => fail refusal
+    refusals.unless_turned_away(edit state, tried => {
+      joined = tried.move_piece(id, piece, to.load, access.writer(tx), tx.now) catch e {
+        match e {
+          NoSuchPiece(_) => fail error.not_found()
+          NotYours(_) => fail error.forbidden("only its owner or the manager can move a piece")
+          else => fail e
+        }
       }
-    }
 
-    moved = joined.batch.pieces.last() else panic("the piece was just added")
-    http.json_of(200, view(to.load, joined, moved, tx.now))
+      http.json_of(200, view_newest(to.load, joined, tx.now))
+    })
   })
 }

@@ -1,8 +1,27 @@
-// What a caller is told when a change would make someone's pickup late.
+// What a caller is told when a load can't take a piece, or a change would make a pickup late.
+import error
 import json { Json }
 import server/http
 import ./load { Late }
+import ./queue { NoRoom, TooThick }
 import ./state { State }
+
+// Runs a booking or a move, and returns its reply, or else says why the load can't take the piece.
+pub fn unless_turned_away(
+  edit state: State,
+  add_piece: fn(edit State) -> http.Response fails Late | NoRoom | TooThick | error.Error,
+) -> http.Response {
+  add_piece(edit state) catch e {
+    match e {
+      Late(late) => breaks_promise(state, late)
+      NoRoom(room) =>
+        fail error.conflict("the load has {room.free_cm2} cm2 of shelf left", code: "no_room")
+      TooThick(_) =>
+        fail error.conflict("the cooling table doesn't cover that thickness", code: "too_thick")
+      error.Error(refusal) => fail refusal
+    }
+  }
+}
 
 // It says which promise is in the way, but not whose it is.
 data BrokenPromise is Json {
