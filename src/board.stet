@@ -4,7 +4,7 @@ import json { Json }
 import server/http { Created, Reply, Request, Response, SignedIn }
 import server/verbs { Verbs }
 import ./access { Manager }
-import ./load { Batch, Load, Status }
+import ./load { Load, Status }
 import ./state { database }
 
 pub fn add_routes(edit router: http.Router<Text>) {
@@ -13,7 +13,6 @@ pub fn add_routes(edit router: http.Router<Text>) {
   router.write("DELETE /loads/:id", cancel)
 }
 
-const max_unfinished_loads = 500
 const max_days_ahead = 3_650
 
 pub data LoadView is Json {
@@ -68,36 +67,13 @@ pub fn check_upcoming(field: Literal, time: Moment, now: Moment) {
 
 data NewLoad is Json { annealer: Text, planned_start: Moment }
 
-// A new load is empty and takes no time, so it retimes no other load.
 fn create(manager: Manager, request: Request, new: NewLoad) -> Response {
   database.write(request, manager, (state, tx) => {
-    annealer = error.check_field("annealer", state.annealers.get(new.annealer), "isn't known")
+    _ = error.check_field("annealer", state.annealers.get(new.annealer), "isn't known")
     check_upcoming("planned_start", new.planned_start, tx.now)
 
-    place = (new.annealer, new.planned_start)
-    if state.loads.find(it => it.place, place) is not none {
-      fail error.conflict("the annealer already has a load planned for then", code: "time_taken")
-    }
-
-    slots = state.slots(tx.now)
-    if slots.size >= max_unfinished_loads {
-      fail error.conflict("the board holds at most {max_unfinished_loads} loads", code: "too_many")
-    }
-
-    batch = Batch(new.annealer, annealer.capacity_cm2, new.planned_start, annealer.held_until)
-    load = Load(batch, state.free_at(new.annealer, new.planned_start, tx.now))
-
-    // A load that had started misses a hold, and is waiting again if the clock is set back.
-    if slots.any(
-      it => it.annealer == new.annealer
-        and new.planned_start < it.planned
-        and it.starts < load.starts
-    ) {
-      fail error.conflict("a later load missed the annealer's hold, so send the hold again")
-    }
-
     id = tx.new_id()
-    state.loads.insert(id, load)
+    load = state.add_load(id, new.annealer, new.planned_start, tx.now)
     Created(view(id, load, tx.now)).respond()
   })
 }

@@ -192,6 +192,35 @@ fn State.save_queue(edit self, ids: [Text], was: [Load], retimed: [Load]) {
   }
 }
 
+const max_unfinished_loads = 500
+
+// Schedules a load, and returns it. It's empty and takes no time, so it retimes no other load.
+// Fails with 409 if its time is taken, the board is full or it would start after a later load.
+pub fn State.add_load(edit self, id: Str, annealer: Str, planned: Moment, now: Moment) -> Load {
+  proved require now < planned
+
+  if @loads.find(it => it.place, (annealer, planned)) is not none {
+    fail error.conflict("the annealer already has a load planned for then", code: "time_taken")
+  }
+
+  slots = @slots(now)
+  if slots.size >= max_unfinished_loads {
+    fail error.conflict("the board holds at most {max_unfinished_loads} loads", code: "too_many")
+  }
+
+  its_annealer = @annealers.get(annealer) else panic("the caller has found it")
+  batch = Batch(annealer, its_annealer.capacity_cm2, planned, its_annealer.held_until)
+  load = Load(batch, @free_at(annealer, planned, now))
+
+  // A load that had started misses a hold, and is waiting again if the clock is set back.
+  if slots.any(it => it.annealer == annealer and planned < it.planned and it.starts < load.starts) {
+    fail error.conflict("a later load missed the annealer's hold, so send the hold again")
+  }
+
+  @loads.insert(id, load)
+  load
+}
+
 // Returns the load with the piece in it. Fails as `queue.book` does.
 pub fn State.book(edit self, id: Str, booking: Booking, now: Moment) -> Load {
   proved require @loads.row(id) is some(load) and now < load.starts
