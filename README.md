@@ -153,7 +153,7 @@ src/cooling.stet). A **queue** is a waiting load and all the later ones in its a
 - A `breaks_promise` refusal is about a load in the queue that really would harm one. It has the
   earliest promise in that load, and the time at which the load would have ended.
 
-**Proved of a report and a move** (src/reports.stet, src/moves.stet):
+**Proved of a report and a move** (src/holds.stet, src/overruns.stet, src/moves.stet):
 - A report changes no piece. A hold is saved with the time that it was given, and an overrun ends its
   load at that time.
 - An overrun until a time in the next 3,650 days is refused just when the load is waiting or empty,
@@ -165,7 +165,7 @@ A move is also taken if the table covers the piece, there's room and no promise 
 That's proved of the queue that receives it, given the ready times to judge by. That it's given
 those from before the move is only tested.
 
-**Proved of a lift** (src/reports.stet): it takes the hold off the annealer, and ends it at that
+**Proved of a lift** (src/holds.stet): it takes the hold off the annealer, and ends it at that
 moment for the waiting loads. It changes no piece or promise, no started load and no other annealer.
 If no hold lies ahead, it changes nothing.
 

@@ -6,14 +6,13 @@ import server/verbs { Verbs }
 import ./access { Manager }
 import ./load { Load, Status }
 import ./state { database }
+import ./upcoming
 
 pub fn add_routes(edit router: http.Router<Text>) {
   router.read("GET /loads", list)
   router.write("POST /loads", create)
   router.write("DELETE /loads/:id", cancel)
 }
-
-const max_days_ahead = 3_650
 
 pub data LoadView is Json {
   id: Text,
@@ -58,19 +57,12 @@ fn list(_: SignedIn<Text>, request: Request) -> LoadList {
   })
 }
 
-pub fn check_upcoming(field: Literal, time: Moment, now: Moment) {
-  error.check(
-    now < time <= now + max_days_ahead * 24h,
-    "{field} must be in the future, and within {max_days_ahead} days",
-  )
-}
-
 data NewLoad is Json { annealer: Text, planned_start: Moment }
 
 fn create(manager: Manager, request: Request, new: NewLoad) -> Response {
   database.write(request, manager, (state, tx) => {
     _ = error.check_field("annealer", state.annealers.get(new.annealer), "isn't known")
-    check_upcoming("planned_start", new.planned_start, tx.now)
+    upcoming.check("planned_start", new.planned_start, tx.now)
 
     id = tx.new_id()
     load = state.add_load(id, new.annealer, new.planned_start, tx.now)

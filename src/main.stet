@@ -9,9 +9,10 @@ import ./access
 import ./annealers
 import ./board
 import ./cooling_routes
-import ./delays
+import ./hold_routes
 import ./late_list
 import ./members
+import ./overrun_routes
 import ./pieces
 import ./privacy
 import ./state { database, manager_role }
@@ -26,8 +27,9 @@ fn add_routes(edit router: http.Router<Text>) {
   // second, which is too near the default limit.
   router.with(http.Options { cpu: 5s }, group => {
     cooling_routes.add_routes(edit group)
-    delays.add_routes(edit group)
+    hold_routes.add_routes(edit group)
     late_list.add_routes(edit group)
+    overrun_routes.add_routes(edit group)
     pieces.add_routes(edit group)
   })
 }

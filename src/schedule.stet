@@ -152,6 +152,19 @@ spec fn State.only_retimes_others(self, before: State, id: Text) -> Bool {
   }
 }
 
+// Whether every load is still there with the same pieces, and none has been added.
+spec fn State.only_changes_times(self, before: State) -> Bool {
+  every id: Text { @only_changes_times_of(before, id) }
+}
+
+spec fn State.only_changes_times_of(self, before: State, id: Text) -> Bool {
+  @loads.row(id) == before.loads.row(id)
+    or (before.loads.row(id) is some(was)
+      and @loads.row(id) is some(load)
+      and load.batch.has_slot_of(was.batch)
+      and load.batch.pieces == was.batch.pieces)
+}
+
 // Whether no load has been put back past the promise of a piece that was in it.
 spec fn State.harms_nobody(self, before: State) -> Bool {
   every id: Text {

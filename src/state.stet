@@ -1,5 +1,5 @@
 // The stored data, and the rules that every change to it has to pass.
-part invariants, moves, reports, schedule
+part holds, invariants, moves, overruns, schedule
 
 import error
 import server/saved_state { Tx }
