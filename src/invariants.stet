@@ -29,7 +29,7 @@ spec fn State.starts_promptly(self, load: Load) -> Bool {
 }
 
 spec fn waits_for_no_load(load: Load) -> Bool {
-  load.starts == load.batch.planned or load.batch.held_until == load.starts
+  load.starts == load.batch.planned or load.batch.not_before == load.starts
 }
 
 spec fn State.holds_up(self, id: Text, load: Load) -> Bool {
@@ -84,8 +84,8 @@ spec fn State.misses_no_hold(self, now: Moment) -> Bool {
 
 // After a lift the annealer has no hold, and its loads have one that's over.
 spec fn has_hold(load: Load, held_until: Moment?, now: Moment) -> Bool {
-  load.batch.held_until == held_until
-    or (held_until is none and load.batch.held_until is some(lifted) and lifted <= now)
+  load.batch.not_before == held_until
+    or (held_until is none and load.batch.not_before is some(lifted) and lifted <= now)
 }
 
 spec fn goes_by(cooling: CoolingTable, load: Load) -> Bool {

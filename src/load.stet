@@ -26,8 +26,7 @@ pub type Batch {
   pub readonly capacity_cm2: Area,
   pub readonly planned: Moment,
   pub readonly pieces: List<Piece>,
-  // when the last hold that it was given ends, or was lifted
-  pub readonly held_until: Moment? = none,
+  pub readonly not_before: Moment? = none,  // set by a hold or a lift, as holds.stet explains
   pub readonly overrun: Moment? = none,  // the end that the manager reported, once it had started
 }
   // **It fits.** The pieces never take more shelf than the annealer has.
@@ -37,23 +36,23 @@ pub fn Batch.new(
   annealer: Str,
   capacity_cm2: Area,
   planned: Moment,
-  held_until: Moment? = none,
+  not_before: Moment? = none,
 ) -> Batch {
-  Batch { annealer, capacity_cm2, planned, pieces: [], held_until }
+  Batch { annealer, capacity_cm2, planned, pieces: [], not_before }
 }
 
-pub fn Batch.with_hold(self, held_until: Moment?) -> Batch { Batch { ..self, held_until } }
+pub fn Batch.with_not_before(self, time: Moment) -> Batch { Batch { ..self, not_before: time } }
 pub fn Batch.with_overrun(self, until: Moment) -> Batch { Batch { ..self, overrun: until } }
 
 // Returns the soonest that it may start, in an annealer that's free at that time.
 pub fn Batch.start_from(self, free_at: Moment) -> Moment {
   claim @planned <= result and free_at <= result
-  claim if @held_until is some(until) { until <= result }
+  claim if @not_before is some(soonest) { soonest <= result }
 
   // **No needless wait.** It waits for one of those three, and not a moment longer.
-  claim result == @planned or result == free_at or @held_until == result
+  claim result == @planned or result == free_at or @not_before == result
 
-  max(max(@planned, free_at), @held_until else free_at)
+  max(max(@planned, free_at), @not_before else free_at)
 }
 
 // Returns when it would end, given a start and a cycle. An empty batch takes no time, even if it
@@ -109,7 +108,7 @@ pub fn Batch.with_table(self, cooling: CoolingTable) -> Batch? {
 
 // Whether only their pieces may differ.
 pub spec fn Batch.has_place_of(self, other: Batch) -> Bool {
-  @has_slot_of(other) and @held_until == other.held_until and @overrun == other.overrun
+  @has_slot_of(other) and @not_before == other.not_before and @overrun == other.overrun
 }
 
 // Whether only their pieces and their delays may differ.
@@ -136,11 +135,11 @@ pub type Load { pub readonly batch: Batch, pub readonly starts: Moment, pub read
   // It never starts before the time that the manager gave, and its start decides its end.
   claim @batch.planned <= @starts and @ends == @batch.end_from(@starts, @batch.hours())
 
-  // It never starts during its hold.
-  claim if @batch.held_until is some(until) { until <= @starts }
+  // It never starts during its hold, or before that was lifted.
+  claim if @batch.not_before is some(soonest) { soonest <= @starts }
 
 pub Load is store.Row
-pub Batch is store.Row
+pub Batch is store.Row { not_before as "held_until" }
 
 // `promised` is the earliest of the promises that would be broken.
 pub data Late { annealer: Text, planned: Moment, promised: Moment, ready: Moment }
@@ -167,7 +166,7 @@ pub fn Load.new(take batch: Batch, free_at: Moment) -> Load {
   claim result.batch == batch and free_at <= result.starts
   claim result.starts == batch.planned
     or result.starts == free_at
-    or batch.held_until == result.starts
+    or batch.not_before == result.starts
 
   starts = batch.start_from(free_at)
   ends = batch.end_from(starts, batch.hours())

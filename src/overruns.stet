@@ -112,7 +112,8 @@ pub fn State.overrun(edit self, id: Str, until: Moment, now: Moment) -> Load {
   (ids, loads) = @queue_from(id, load.starts)
   annealer = @annealers.get(load.batch.annealer) else panic("annealers are never removed")
   reported = Load(load.batch.with_overrun(until), load.starts)
-  @save_queue(ids, loads, [reported] + queue.with_hold(loads[1..], annealer.held_until, until))
+  behind = loads[1..].map(it => annealer.bring_under_hold(it.batch))
+  @save_queue(ids, loads, [reported] + queue.run_from(behind, until))
   @reports += 1
   reported
 }

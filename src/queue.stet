@@ -1,5 +1,5 @@
 // How a change to one load retimes those behind it. A queue is some waiting load and all the later
-// ones in its annealer, in order. Only a hold changes the start of the first.
+// ones in its annealer, in order. Only `run_from` changes the start of the first.
 //
 // A change harms a promise if a piece would be ready after both that and its present ready time.
 import ./access { Person }
@@ -375,28 +375,30 @@ pub fn with_table(queue: [Load], cooling: CoolingTable) -> List<Load> {
   loads
 }
 
-// Returns the loads as they run under that hold, in an annealer that's free at `free_at`. If
-// there's no hold, each keeps its own, which may be the moment of a lift.
-pub fn with_hold(queue: [Load], held_until: Moment?, free_at: Moment) -> List<Load> {
-  claim result.size == queue.size and is_back_to_back(result)
-  claim every i, load in result {
-    load.batch == queue[i].batch.with_hold(held_until else queue[i].batch.held_until)
+// Whether these loads are one way to run the batches in turn, in an annealer that's free at
+// `free_at`. Their `not_before` may differ, so long as each starts when its batch may.
+pub spec fn is_way_to_run(loads: [Load], batches: [Batch], free_at: Moment) -> Bool {
+  loads.size == batches.size and is_in_turn(loads) and every i, load in loads {
+    batches[i].start_from(free_at) <= load.starts
+      and batches[i].end_from(load.starts, batches[i].hours()) == load.ends
   }
+}
 
-  claim queue.is_empty() or result[0].starts == result[0].batch.start_from(free_at)
+// Returns the batches as they run back to back, in an annealer that's free at `free_at`.
+pub fn run_from(take batches: List<Batch>, free_at: Moment) -> List<Load> {
+  claim result.size == (old batches).size and is_back_to_back(result)
+  claim every i, load in result { load.batch == (old batches)[i] }
+  claim result.is_empty() or result[0].starts == result[0].batch.start_from(free_at)
 
-  // A hold that's over by the time that the first load starts delays nothing.
-  claim if is_in_turn(queue)
-      and not queue.is_empty()
-      and (held_until else free_at) <= free_at <= queue[0].starts {
-    every i, load in result { load.ends <= queue[i].ends }
+  // No other way to run them ends one sooner. So a hold that's over delays nothing.
+  claim every other: List<Load> {
+    if is_way_to_run(other, old batches, free_at) {
+      every i, load in result { load.ends <= other[i].ends }
+    }
   }
 
   var loads = List<Load>()
-  for load in queue {
-    batch = load.batch.with_hold(held_until else load.batch.held_until)
-    loads.push(Load(batch, loads.last()?.ends else free_at))
-  }
+  for batch in take batches { loads.push(Load(batch, loads.last()?.ends else free_at)) }
 
   loads
 }

@@ -15,15 +15,13 @@ pub const manager_role = 1
 pub type SlackHours = Int where 0 <= it <= 720
 
 // A promise is the end of the load, as it stands at the booking, plus `slack_hours`.
-// `held_until` is the last hold that was reported, which may be over. It's none if that was lifted.
+// `held_until` is its last hold, as holds.stet explains.
 pub data Annealer {
   name: Name,
   capacity_cm2: Area,
   slack_hours: SlackHours,
   held_until: Moment? = none,
 }
-
-pub fn Annealer.is_held(self, now: Moment) -> Bool { @held_until is some(until) and now < until }
 
 // A member whose token was revoked keeps their row, since their pieces still name them.
 pub data Member { name: Name, token_hash: Text? }
@@ -203,7 +201,6 @@ pub State is saved_state.Stored {
 
     tx.guard_rule("a lift makes no piece ready later", lift_delays_none)
 
-    // A load never starts before its own `held_until`, which is all that remembers a lift.
     holds_stay = is_lift or loads.all_changes(before.loads, (_, was, updated) => {
       was is not some(held) or updated is not some(load) or after.keeps_hold(held, load)
     })
@@ -242,13 +239,6 @@ fn State.has_capacity_of(self, load: Load) -> Bool {
   @annealers.get(load.batch.annealer)?.capacity_cm2 == load.batch.capacity_cm2
 }
 
-// Whether the load has the hold that it had, or else the one that its annealer has.
-fn State.keeps_hold(self, was: Load, updated: Load) -> Bool {
-  updated.batch.held_until == was.batch.held_until
-    or (updated.batch.held_until is some(until)
-      and @annealers.get(updated.batch.annealer)?.held_until == until)
-}
-
 fn is_no_fuller(before: Load?, after: Load) -> Bool {
   before is some(was)
     and (was.batch.annealer, was.batch.capacity_cm2)
@@ -262,7 +252,7 @@ fn is_same_slot(before: Load?, after: Load?) -> Bool {
     and was.batch.annealer == updated.batch.annealer
     and was.batch.planned == updated.batch.planned
     and was.batch.capacity_cm2 == updated.batch.capacity_cm2
-    and was.batch.held_until == updated.batch.held_until
+    and was.batch.not_before == updated.batch.not_before
     and was.batch.overrun == updated.batch.overrun
 }
 

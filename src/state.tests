@@ -198,7 +198,7 @@ test "only the manager reports a delay, which may make a piece late" {
 
   var before = with_load(10)
   before.annealers.put("kiln", Annealer { ..kiln, held_until: hour(11) })
-  held = Load(batch(10, [piece("vase", 4, 99)]).with_hold(hour(11)), hour(0))
+  held = Load(batch(10, [piece("vase", 4, 99)]).with_not_before(hour(11)), hour(0))
   expect broken_rule(before, user, state => state.loads.put("a", held)) == expected
 }
 
@@ -286,10 +286,11 @@ test "a load keeps its hold or its lift until its annealer is held again" {
   )
   vase = batch(10, [piece("vase", 4, 99)])
   var before = with_load(10)
-  before.loads.put("a", Load(vase.with_hold(hour(18)), hour(0)))
+  before.loads.put("a", Load(vase.with_not_before(hour(18)), hour(0)))
+  updated = if of_load is some(time) { vase.with_not_before(hour(time)) } else { vase }
   broken = broken_rule(before, "manager", state => {
     state.annealers.put("kiln", Annealer { ..kiln, held_until: of_annealer.map(it => hour(it)) })
-    state.loads.put("a", Load(vase.with_hold(of_load.map(it => hour(it))), hour(0)))
+    state.loads.put("a", Load(updated, hour(0)))
     state.reports += 1
   })
 
