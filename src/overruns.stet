@@ -1,42 +1,9 @@
 // Saves the manager's report that a load which has started will end at another time.
 part of state
 
-// Returns the ids of the later loads in the annealer that have started or lapsed.
-fn State.started_behind(self, id: Str, load: Load, now: Moment) -> List<Text> {
-  proved require @loads.row(id) == load and load.starts < load.ends
-  claim every other in result { @has_started_behind(other, load, now) }
-  claim if @runs_in_turn() {
-    every other: Text {
-      if @has_started_behind(other, load, now) { result.has(other) }
-    }
-  }
-
-  first = slot_of(id, load)
-  @slots(load.starts)
-    .filter(slot => slot.is_from(first) and first.planned < slot.planned and slot.starts <= now)
-    .map(slot => slot.id)
-}
-
-spec fn State.has_started_behind(self, id: Text, first: Load, now: Moment) -> Bool {
-  @loads.row(id) is some(later)
-    and later.batch.annealer == first.batch.annealer
-    and first.batch.planned < later.batch.planned
-    and later.starts <= now
-}
-
-// Whether other glass has started in the annealer since that load did.
-spec fn State.has_glass_behind(self, first: Load, now: Moment) -> Bool {
-  any id: Text {
-    @has_started_behind(id, first, now) and has_glass(@loads.row(id))
-  }
-}
-
-fn has_glass(load: Load?) -> Bool { load is some(found) and not found.batch.pieces.is_empty() }
-
 pub type BadOverrun = not_started | too_late | too_short
 
-// Makes a started load end at `until`, and returns it. The empty loads that lapsed behind it are
-// removed, since they would otherwise lie inside its run, or else come back onto the board.
+// Makes a started load end at `until`, and returns it. Fails with BadOverrun.
 pub fn State.overrun(edit self, id: Str, until: Moment, now: Moment) -> Load {
   proved require now < until
   claim if fails { identical(self, old self) }
@@ -89,13 +56,47 @@ pub fn State.overrun(edit self, id: Str, until: Moment, now: Moment) -> Load {
   claim if (old self).runs_in_turn() and (old self).is_up_to_date(now) { @is_up_to_date(now) }
 
   load = @loads.get(id) else panic("the caller has found it")
+  lapsed = @check_overrun(id, load, until, now)
+  @remove_lapsed(lapsed, load, now)
+  reported = @retime_for_overrun(id, load, until)
+  @reports += 1
+  reported
+}
+
+// Fails with the reason that the load can't end at `until`. Otherwise the only loads that have
+// started behind it are empty, and this returns their ids.
+fn State.check_overrun(self, id: Str, load: Load, until: Moment, now: Moment) -> List<Text> {
+  proved require @loads.row(id) == load
+
   if now < load.starts { fail BadOverrun.not_started }
   if load.batch.pieces.is_empty() { fail BadOverrun.too_late }
-  passed = @started_behind(id, load, now)
-  if passed.any(other => has_glass(@loads.get(other))) { fail BadOverrun.too_late }
+  started = @started_behind(id, load, now)
+  if started.any(other => has_glass(@loads.get(other))) { fail BadOverrun.too_late }
   if until < load.starts + load.batch.hours() * 1h { fail BadOverrun.too_short }
+  started
+}
 
-  @remove_loads(passed)
+// Removes the empty loads that lapsed behind `_first`. They would otherwise lie inside its run, or
+// else come back onto the board. Only the proof reads `_first` and `_now`.
+fn State.remove_lapsed(edit self, ids: [Text], _first: Load, _now: Moment) {
+  proved require every id in ids {
+    @has_started_behind(id, _first, _now) and not has_glass(@loads.row(id))
+  }
+
+  proved require if @runs_in_turn() {
+    every id: Text {
+      if @has_started_behind(id, _first, _now) { ids.has(id) }
+    }
+  }
+
+  claim @differs_only_in_loads(old self)
+  claim every id: Text {
+    @loads.row(id) == if ids.has(id) { none } else { (old @loads).row(id) }
+  }
+
+  claim if (old self).runs_in_turn() and (old self).has_no_gaps() { @has_no_gaps() }
+
+  for id in ids { @loads.remove(id) }
 
   // A load that one of those held up has lapsed too, so none is left waiting for nothing.
   prove if (old self).runs_in_turn() {
@@ -105,8 +106,12 @@ pub fn State.overrun(edit self, id: Str, until: Moment, now: Moment) -> Load {
       }
     }
   }
+}
 
-  prove if (old self).runs_in_turn() and (old self).has_no_gaps() { @has_no_gaps() }
+// Saves the load with its new end, and returns it. The loads behind it then run from that time.
+fn State.retime_for_overrun(edit self, id: Str, load: Load, until: Moment) -> Load {
+  proved require @loads.row(id) == load and not load.batch.pieces.is_empty()
+  proved require load.starts + load.batch.hours() * 1h <= until
 
   // The load may be done by now, but it wasn't when it started.
   (ids, loads) = @queue_from(id, load.starts)
@@ -114,15 +119,37 @@ pub fn State.overrun(edit self, id: Str, until: Moment, now: Moment) -> Load {
   reported = Load(load.batch.with_overrun(until), load.starts)
   behind = loads[1..].map(it => annealer.bring_under_hold(it.batch))
   @save_queue(ids, loads, [reported] + queue.run_from(behind, until))
-  @reports += 1
   reported
 }
 
-fn State.remove_loads(edit self, ids: [Text]) {
-  claim @differs_only_in_loads(old self)
-  claim every id: Text {
-    @loads.row(id) == if ids.has(id) { none } else { (old @loads).row(id) }
+// Returns the ids of the later loads in the annealer that have started or lapsed.
+fn State.started_behind(self, id: Str, load: Load, now: Moment) -> List<Text> {
+  proved require @loads.row(id) == load and load.starts < load.ends
+  claim every other in result { @has_started_behind(other, load, now) }
+  claim if @runs_in_turn() {
+    every other: Text {
+      if @has_started_behind(other, load, now) { result.has(other) }
+    }
   }
 
-  for id in ids { @loads.remove(id) }
+  first = slot_of(id, load)
+  @slots(load.starts)
+    .filter(slot => slot.is_from(first) and first.planned < slot.planned and slot.starts <= now)
+    .map(slot => slot.id)
 }
+
+spec fn State.has_started_behind(self, id: Text, first: Load, now: Moment) -> Bool {
+  @loads.row(id) is some(later)
+    and later.batch.annealer == first.batch.annealer
+    and first.batch.planned < later.batch.planned
+    and later.starts <= now
+}
+
+// Whether other glass has started in the annealer since that load did.
+spec fn State.has_glass_behind(self, first: Load, now: Moment) -> Bool {
+  any id: Text {
+    @has_started_behind(id, first, now) and has_glass(@loads.row(id))
+  }
+}
+
+fn has_glass(load: Load?) -> Bool { load is some(found) and not found.batch.pieces.is_empty() }
