@@ -42,7 +42,7 @@ pub fn State.hold(edit self, id: Str, until: Moment, now: Moment) -> Annealer {
   held = Annealer { ..annealer, held_until: until }
   @set_not_before(id, until, now)
   @annealers.put(id, held)
-  @reports += 1
+  @note_report()
   held
 }
 

@@ -1,23 +1,6 @@
 // Moves a piece between two waiting loads, which may be in one annealer or in two.
 part of state
 
-data Move { piece: Text, from: Text, to: Text }
-
-// Returns the last move, if it's the change from `before` that made it.
-fn State.move_since(self, before: State) -> Move? {
-  claim result
-    == if @last_move is some(move) and @has_moved(before, move) { @last_move } else { none }
-
-  move = try @last_move
-  (source, lighter) = (try before.loads.get(move.from), try @loads.get(move.from))
-  target = try @loads.get(move.to)
-  arrived = try target.batch.pieces.last()
-  is_made = source.batch.pieces.any(it => it.id == move.piece)
-    and source.batch.pieces.all(it => it.id != move.piece or is_same_booking(it, arrived))
-    and lighter.batch.pieces == source.batch.pieces.filter(it => it.id != move.piece)
-  if is_made { move } else { none }
-}
-
 // Whether the piece has left one load for the end of the other, with nothing changed but its hours.
 spec fn State.has_moved(self, before: State, move: Move) -> Bool {
   before.loads.row(move.from) is some(source)
@@ -106,7 +89,8 @@ pub fn State.move_piece(
   ready = ids.map(it => @loads.read(it, load => load.ends) else panic("the id came from the store"))
   joined = queue.receive(loads, ready, piece, source.ends, @cooling)
   updated.save_queue(ids, loads, joined)
-  self = State { ..updated, last_withdrawn: none, last_move: Move { piece: id, from, to } }
+  updated.note_move(Move { piece: id, from, to })
+  self = updated
   joined[0]
 }
 

@@ -59,7 +59,7 @@ pub fn State.overrun(edit self, id: Str, until: Moment, now: Moment) -> Load {
   lapsed = @check_overrun(id, load, until, now)
   @remove_lapsed(lapsed, load, now)
   reported = @retime_for_overrun(id, load, until)
-  @reports += 1
+  @note_report()
   reported
 }
 

@@ -304,7 +304,7 @@ pub fn State.withdraw(edit self, id: Str, piece: Str, person: Person, now: Momen
 
   (ids, loads) = @queue_from(id, now)
   @save_queue(ids, loads, queue.withdraw(loads, piece, person))
-  @last_withdrawn = piece
+  @note_withdrawal(piece)
   proof spares_others(loads[0].batch.pieces, piece, person.id)
 }
 

@@ -1,5 +1,5 @@
 // The stored data, and the rules that every change to it has to pass.
-part holds, invariants, moves, overruns, schedule
+part change, holds, invariants, moves, overruns, schedule
 
 import error
 import server/saved_state { Tx }
@@ -67,13 +67,9 @@ pub type State {
   pub cooling: CoolingTable = CoolingTable(),
   pub loads: store.Table<Text, Load, store.InMemory, LoadIndexes> = store.Table(),
 
-  // The id of the piece that was withdrawn last. It tells the rules which piece is meant to go.
+  // These notes tell the rules what kind of change they're judging. Only change.stet sets them.
   last_withdrawn: Text? = none,
-
-  // The same for a move, whose piece may go only if it arrives.
   last_move: Move? = none,
-
-  // How many delays have been reported. It tells the rules which changes may make a piece late.
   reports: Int = 0,
 }
 
@@ -97,18 +93,15 @@ pub State is saved_state.Stored {
 
   fn rules(before: State, after: State, edit tx: Tx) {
     // A new table won't compile until it's listed here.
-    State { annealers, members, cooling, loads, last_withdrawn, last_move: _, reports } = after
-    move = after.move_since(before)
-    is_report = reports != before.reports
-    is_lift = not annealers.all_changes(before.annealers, (_, was, updated) => {
-      was?.held_until is none or updated?.held_until is not none
-    })
+    State { annealers, members, cooling, loads, last_withdrawn: _, last_move: _, reports: _ } =
+      after
+    change = Change(before, after, tx.now)
 
     same_setup = annealers.all_changes(before.annealers, (_, _, _) => false)
       and members.all_changes(before.members, (_, _, _) => false)
       and cooling.rows == before.cooling.rows
       and loads.all_changes(before.loads, (_, was, updated) => is_same_slot(was, updated))
-      and not is_report
+      and not change.is_report
     kept_setup =
       tx.keeps_rule("only the manager sets up the studio", tx.role >= manager_role or same_setup)
     proved require kept_setup
@@ -118,19 +111,19 @@ pub State is saved_state.Stored {
     starts_ahead = loads.all_new_values(
       before.loads,
       load => load.starts,
-      starts => tx.now < starts or (is_lift and starts == tx.now),
+      starts => tx.now < starts or (change.is_lift and starts == tx.now),
     )
 
     only_waiting = starts_ahead and loads.all_changes(before.loads, (_, was, updated) => {
       was is not some(load)
         or tx.now < load.starts
-        or (is_report and is_overrun(load, updated, tx.now))
-        or (is_report and updated is none and load.batch.pieces.is_empty())
+        or (change.is_report and is_overrun(load, updated, tx.now))
+        or (change.is_report and updated is none and load.batch.pieces.is_empty())
     })
 
     tx.guard_rule("a started load can only overrun, or be removed if it's empty", only_waiting)
 
-    same_overruns = is_report or loads.all_changes(before.loads, (_, was, updated) => {
+    same_overruns = change.is_report or loads.all_changes(before.loads, (_, was, updated) => {
       updated is not some(load) or load.batch.overrun == was?.batch.overrun
     })
 
@@ -182,26 +175,26 @@ pub State is saved_state.Stored {
     proved require kept_own_pieces
 
     none_lost = loads.all_changes(before.loads, (id, was, updated) => {
-      move?.from == id or keeps_pieces(pieces_in(was), pieces_in(updated), last_withdrawn)
+      change.move?.from == id or keeps_pieces(pieces_in(was), pieces_in(updated), change.may_drop)
     })
 
     kept_pieces = tx.keeps_rule("a piece stays as it was booked until it's withdrawn", none_lost)
     proved require kept_pieces
 
-    none_later = is_report or loads.all_changes(before.loads, (id, was, updated) => {
-      left = if move is some(it) and it.to == id { before.loads.get(it.from) } else { none }
+    none_later = change.is_report or loads.all_changes(before.loads, (id, was, updated) => {
+      left = if change.move is some(it) and it.to == id { before.loads.get(it.from) } else { none }
       updated is not some(load) or harms_no_promise(was, load, left?.ends)
     })
 
     tx.guard_rule("only a report makes a piece late, or later", none_later)
 
-    lift_delays_none = not is_lift or loads.all_changes(before.loads, (_, was, updated) => {
+    lift_delays_none = not change.is_lift or loads.all_changes(before.loads, (_, was, updated) => {
       was is some(held) and updated is some(lifted) and lifted.ends <= held.ends
     })
 
     tx.guard_rule("a lift makes no piece ready later", lift_delays_none)
 
-    holds_stay = is_lift or loads.all_changes(before.loads, (_, was, updated) => {
+    holds_stay = change.is_lift or loads.all_changes(before.loads, (_, was, updated) => {
       was is not some(held) or updated is not some(load) or after.keeps_hold(held, load)
     })
 
