@@ -116,5 +116,6 @@ fn State.set_not_before(edit self, annealer: Str, time: Moment, now: Moment) {
   (ids, loads) = @queue_from(@next_load(annealer, now) else return, now)
   free_at = @free_at(annealer, loads[0].batch.planned, now)
   batches = loads.map(load => load.batch.with_not_before(time))
+  prove if @runs_in_turn() and time == now { queue.is_way_to_run(loads, batches, free_at) }
   @save_queue(ids, loads, queue.run_from(batches, free_at))
 }

@@ -66,7 +66,7 @@ pub fn State.overrun(edit self, id: Str, until: Moment, now: Moment) -> Load {
 // Fails with the reason that the load can't end at `until`. Otherwise the only loads that have
 // started behind it are empty, and this returns their ids.
 fn State.check_overrun(self, id: Str, load: Load, until: Moment, now: Moment) -> List<Text> {
-  proved require @loads.row(id) == load
+  proved require @loads.row(id) == load and now < until
 
   if now < load.starts { fail BadOverrun.not_started }
   if load.batch.pieces.is_empty() { fail BadOverrun.too_late }
@@ -110,8 +110,8 @@ fn State.remove_lapsed(edit self, ids: [Text], _first: Load, _now: Moment) {
 
 // Saves the load with its new end, and returns it. The loads behind it then run from that time.
 fn State.retime_for_overrun(edit self, id: Str, load: Load, until: Moment) -> Load {
-  proved require @loads.row(id) == load and not load.batch.pieces.is_empty()
-  proved require load.starts + load.batch.hours() * 1h <= until
+  proved require @loads.row(id) == load and load.starts < load.ends
+  proved require not load.batch.pieces.is_empty() and load.starts + load.batch.hours() * 1h <= until
 
   // The load may be done by now, but it wasn't when it started.
   (ids, loads) = @queue_from(id, load.starts)

@@ -6,7 +6,7 @@ import server/saved_state { Tx }
 import server/store
 import ./access { Person }
 import ./cooling { CoolingTable }
-import ./load { Area, Batch, Late, Load, Name, Piece }
+import ./load { Area, Batch, Load, Name, Piece }
 import ./queue { Booking }
 
 pub const member_role = 0
