@@ -1,30 +1,25 @@
 # Shared Annealer Load Board
 
-An HTTP service where a glass studio's members book pieces into shared annealers, without making
-anyone else's promised pickup late.
-
-- A **load** starts at its planned time, or when its annealer's hold or the load before it ends if
-  that's later. It runs the cycle of its thickest piece, and can be changed until it starts.
-- A **promise** is the end of the load as it stands at the booking, plus the annealer's
-  `slack_hours` (6 unless the manager says otherwise). That slack is what lets a thicker piece join.
-- **Capacity** is shelf area, in square centimeters.
-- The manager **reports** a delay as a hold on an annealer, or an overrun of a load that has started.
-  A load can overrun until a later one in its annealer starts with pieces in it.
-- The manager can **lift** a hold. Its loads move back, and one that's overdue starts at once.
-- A piece is **late** if its load ends after its promise, which only a report can cause. A booking, a
-  table or a move is refused if it **harms** a promise: if a piece would be ready after both its
-  promise and its present ready time.
+The members of a glass studio share annealers, the kilns that cool finished work slowly so that it
+won't crack. This HTTP service lets a member book a piece into one of the loads that the manager has
+scheduled, and promises them a pickup time. A load runs for as long as its thickest piece needs, so
+the service refuses a piece that would make anyone else's promised pickup late.
 
 ## Running it
+
+Run these in bash, from the project's folder. They build the server, start it with a new token for
+the manager, and wait until it's ready.
 
     stet build
     export MANAGER_TOKEN=$(openssl rand -hex 24)
     MANAGER_TOKENS=manager:$MANAGER_TOKEN tmp/main &
+    curl -s --retry 10 --retry-connrefused 127.0.0.1:8080/healthz
 
 `MANAGER_TOKENS` is a list of `name:token` pairs, separated by commas. The server listens on `HOST`
 (127.0.0.1) and `PORT` (8080), and keeps its data in the folder `DATA` (data).
 
-The manager sets up the studio, and Ann books a vase:
+The manager supplies a cooling table, adds an annealer, schedules a load for 18:00 and gives Ann a
+token. Then Ann books a vase:
 
     call() { curl -s "127.0.0.1:8080$2" -H "Authorization: Bearer $1" "${@:3}"; }
     field() { python3 -c "import json, sys; print(json.load(sys.stdin)['$1'])"; }
@@ -38,8 +33,9 @@ The manager sets up the studio, and Ann books a vase:
 
     call $ANN /loads/$LOAD/pieces --json '{"label": "vase", "thickness_mm": 5, "area_cm2": 200}'
 
-The vase is promised for 04:00. A thick paperweight would keep the load going until 10:00, so it's
-refused with 409, and the reply says which promise is in the way, though not whose:
+The vase needs 4 hours, and its promise has 6 more to spare, so its `promised_pickup` is 04:00. A
+thick paperweight would keep the load going until 10:00, so it's refused with 409. The reply says
+which promise is in the way, though not whose:
 
     call $ANN /loads/$LOAD/pieces --json '{"label": "paperweight", "thickness_mm": 25, "area_cm2": 50}'
 
@@ -52,6 +48,26 @@ refused with 409, and the reply says which promise is in the way, though not who
   "would_be_ready": "2030-05-02T10:00:00.000Z"
 }
 ```
+
+Stop the server with `kill $!`.
+
+## How the board works
+
+An annealer runs one load at a time, and its capacity is shelf area, in square centimeters. A load
+starts by the machine's clock at its planned time, unless it has to wait for a hold or for the load
+before it. Until then it's waiting, and members can book, withdraw and move pieces.
+
+A piece is promised for the end of its load, as that stands at the booking, plus the annealer's
+`slack_hours`, which is 6 unless the manager says otherwise. That slack is what lets a thicker piece
+join later.
+
+When something goes wrong, the manager reports a delay. A hold keeps an annealer's waiting loads
+from starting before a given time, and an overrun gives a new end to a load that has started. The
+manager can also lift a hold, which brings its loads forward again.
+
+A piece is late if its load ends after its promise, and only a report can cause that. A booking, a
+move or a new table is refused if it would harm a promise, which means that a piece would be ready
+after both its promise and its present ready time. No promise ever stops a withdrawal.
 
 ## Routes
 
@@ -99,112 +115,63 @@ missed a new table, capacity or hold before the clock was set back.
 - An overrun can be corrected only to a time that's still ahead.
 - `/healthz` doesn't say whether a change can be saved.
 
-## What's proved, and what isn't
+## If the clock is set back
 
-**Proved of every load** (src/load.stet):
-- It runs for the hours of the piece that needs longest, or until its overrun if that's later, and
-  no longer.
-- It starts as soon as its planned time, its hold and the time given for its annealer to be free
-  have all come.
-- Its pieces fit the capacity that it was scheduled with.
+After you set the machine's clock back, send the cooling table and any hold again, and check the
+loads that had started.
 
-**Proved of the saved data, for every route,** including any that's added later (`State.rules` in
-src/state.stet, and src/invariants.stet):
-- A piece stays in its load, with its owner, label, size and promise, unless the change withdraws
-  that very piece, or moves it with all of those to another load. So nothing else can lose one.
-- A member adds, moves and withdraws only their own pieces, and only the manager changes the setup,
+If the clock goes back past a load's start, that load counts as waiting again, so its pieces and its
+cycle can be changed even if the kiln is hot. If it missed a new table, capacity or hold meanwhile,
+it keeps the old one, and the board gives no warning. A booking, a move or a withdrawal there may
+get 409 `conflict`.
+
+While the clock is within a minute before the last change that was saved, new changes go by that
+change's time. So a load may be shown as `waiting` and yet refuse a change with 409
+`already_started`. That lasts until the clock reaches its start again, which is a minute at most.
+
+## What's proved, and what's only tested
+
+`stet prove` checks the proofs, and `stet test --scripts` runs the tests. This is a summary, and
+`stet prove --list-claims` lists every claim.
+
+These are proved of the saved data, for every route, including any that's added later:
+- A piece keeps its owner, label, size and promise. It stays in its load unless that very piece is
+  withdrawn, or is moved to another.
+- A member adds, moves and withdraws only their own pieces. Only the manager changes the setup,
   reports a delay or lifts a hold.
-- No change but a report gives a load an overrun, or changes one.
-- No change but a report makes a piece late, or makes a late one later.
-- A change that lifts a hold makes no piece ready later, even within its promise.
-- A load keeps its hold, or the moment at which that was lifted, and starts no sooner. Only a lift
-  can change that, or a change that gives the load its annealer's present hold.
-- An annealer's loads never overlap.
+- Only a report makes a piece late, or makes a late one later. A lift makes no piece ready later.
+- An annealer's loads never overlap. None starts before its planned time, or during the hold that it
+  was given.
+- A load runs for the hours of the piece that needs longest, or until its overrun if that's later.
+  Its pieces fit the capacity that it was scheduled with.
 
-**Proved for every route, as long as the machine's clock isn't set back:**
-- Each load starts at its planned time, or as its hold is lifted or ends, or as an earlier load
-  ends.
-- No change starts a load in the past. One that has started doesn't change, except that a report can
-  change its end, or remove it if it's empty.
-- Each piece in a waiting load has the hours that the table in force gives it, and the load has its
-  annealer's capacity and hold. Once that hold is lifted, the load no longer waits for it.
+These are proved too, as long as the clock isn't set back:
+- A waiting load goes by the table in force, and has its annealer's capacity and hold.
+- A load waits no longer than it must, and no change starts one in the past. Once it has started, a
+  report can change its end, or remove it if it's empty, and nothing else can change it.
 
-If the clock is set back past a load's start, that load counts as waiting again, so its pieces and
-its cycle can be changed even if the kiln is hot. If it missed a new table, capacity or hold
-meanwhile, it keeps the old one, and the board gives no warning. A booking, a move or a withdrawal
-there may get 409 `conflict`. So after setting the clock back, send the table and any hold again,
-and check the loads that had started.
+These are proved of the functions that do the work, and not of the routes around them:
+- A booking is promised the end of its load plus the slack. It's taken if the table covers it,
+  there's room, and the loads could run in the same order with no promise harmed. If a promise is in
+  the way, the refusal names one that really would be harmed.
+- No promise stops a withdrawal or an overrun.
+- A load's entry on the board, and a booking's `breaks_promise` refusal, don't depend on whose the
+  other pieces are, or on their labels.
 
-After a step back of up to a minute, a load may be shown as `waiting` and yet refuse a booking or
-another change with 409 `already_started`. That lasts until the clock reaches its start again, so a
-minute at most. The reason is that while the clock is within a minute before the last change that
-was saved, new changes go by that change's time. A larger step has this effect only while it leaves
-the clock in that minute.
+The proofs hold from a new studio onward, and don't check data that's already on the disk. They take
+the store's word for its tables and indexes. They don't rule out a panic, which fails its request
+and saves nothing. The server also checks each write against the rules in src/state.stet, and undoes
+one that breaks any.
 
-**Proved of a booking, a withdrawal and a new table** (src/queue.stet, src/schedule.stet,
-src/cooling.stet). A **queue** is a waiting load and all the later ones in its annealer.
-- A piece is saved with the owner, label and size that it was booked with.
-- It gets the table's hours for its thickness, and a thicker one never gets fewer. It's promised the
-  end of its load plus its annealer's slack.
-- A queue takes a piece that the table covers and that has room, if its loads could run in the same
-  order with no promise harmed.
-- A queue takes a new table that covers its pieces, on the same terms.
-- No promise stops a piece's owner or the manager from withdrawing it from a waiting load.
-- A `breaks_promise` refusal is about a load in the queue that really would harm one. It has the
-  earliest promise in that load, and the time at which the load would have ended.
+These are only tested:
+- Signing in, reading a request and writing its reply, such as whether a piece is shown as `done` or
+  `late`, and that no route shows a member someone else's piece.
+- That a good request gets past its route's limits and the checks on every write, that a harmless
+  move or table is taken, and which refusal a report or a move gets.
+- The late list and its pages.
+- What's refused after the clock is set back, and requests that arrive at the same moment.
+- That a booking, a report, a lift or a move is safe to retry, and survives a crash, a power loss or
+  a full disk.
 
-**Proved of a report and a move** (src/holds.stet, src/overruns.stet, src/moves.stet):
-- A report changes no piece. A hold is saved with the time that it was given, and an overrun ends its
-  load at that time.
-- An overrun until a time in the next 3,650 days is refused just when the load is waiting or empty,
-  the time is too short for its cycle, or a later load has started with pieces in it.
-- An overrun removes the empty loads that lapsed behind its load, and no others.
-- A moved piece leaves its old load and joins the new one, and no other load gains or loses a piece.
-
-A move is also taken if the table covers the piece, there's room and no promise would be harmed.
-That's proved of the queue that receives it, given the ready times to judge by. That it's given
-those from before the move is only tested.
-
-**Proved of a lift** (src/holds.stet): it takes the hold off the annealer, and ends it at that
-moment for the waiting loads. It changes no piece or promise, no started load and no other annealer.
-If no hold lies ahead, it changes nothing.
-
-**Proved about privacy** (src/privacy.stet): a load's entry on the board is the same whatever its
-pieces' ids, owners and labels are. A booking's `breaks_promise` refusal doesn't depend on them
-either. This covers the functions that make the entry and the refusal, and not the routes around
-them.
-
-**What the proofs leave out:**
-- Where they say that a request is taken, they cover the scheduling alone. It must also pass its
-  route's checks, such as the limit of 200 pieces in a load, and the checks on every write (below).
-  That a good request gets through all of those is only tested.
-- They don't cover who the caller is, how a request is read, or what its reply says. That includes
-  whether a piece is shown as `cooling`, `done` or `late`.
-- They hold from a new studio onward. Nothing checks data that's already on the disk against them.
-- They take the store's word for its tables and indexes.
-- They don't rule out a panic, which fails its request and saves nothing.
-
-**Checked on every write,** which is undone if it fails:
-- No piece is lost or changed, and the caller is allowed to make the change.
-- Only a report sets an overrun or harms a promise, and a lift delays nothing.
-- No load forgets its hold or its lift.
-- No loads overlap. A started load changes only by an overrun, and goes only if it's empty, in a
-  report.
-- A load gets its thickest piece's cycle, and fits its annealer. In a load that missed a table or a
-  capacity, this only stops a change from making it worse.
-- A new piece doesn't take the id of another in its load that has a different promise. This one
-  isn't proved.
-
-**Only tested:**
-- Sign-in, the replies, the late list and counts, and that a member's lists have only their pieces.
-- That a piece which stays late in its load is on exactly one page of the late list.
-- That a valid load can be scheduled or canceled, and that a table is taken if every annealer's
-  queue takes it.
-- Which refusal a report or a move gets, and the load and times in a move's refusal.
-- A clock that's set back, and requests at the same moment.
-- That a booking, report, lift or move is safe to retry, and survives a crash, a power loss or a
-  full disk.
-
-src/privacy.tests runs the server twice, with a piece's owner or label changed, and compares what
-another member gets from every route, after a move too. The server is also compared with a plain
-model of the spec on generated actions, and slow/largest.stet runs it with 100,000 pieces booked.
+The tests also compare the server with a plain model of the spec, on generated actions.
+slow/largest.stet, which you run by hand, tries it with 100,000 pieces booked.
